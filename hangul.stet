@@ -1,0 +1,4 @@
+// Assembles Korean letters into syllable blocks, takes them apart again, and picks the particle
+// form that suits the word before it.
+
+pub module
