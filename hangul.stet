@@ -2,3 +2,7 @@
 // form that suits the word before it.
 
 pub module
+
+part src/letters, src/syllables
+
+must not panic
