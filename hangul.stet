@@ -3,6 +3,6 @@
 
 pub module
 
-part src/letters, src/syllables
+part src/letters, src/syllables, src/decomposing
 
 must not panic

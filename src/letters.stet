@@ -80,3 +80,42 @@ pub table Final | char: Char | first: Consonant | second: Consonant? {
   p             | 'ㅍ'       | :p               | none
   h             | 'ㅎ'       | :h               | none
 }
+
+// Returns the two keys that a compound vowel is typed with, or none if it has a key of its own.
+table halves(vowel: Vowel) -> (Vowel, Vowel)? {
+  :wa  => (:o, :a)
+  :wae => (:o, :ae)
+  :oe  => (:o, :i)
+  :wo  => (:u, :eo)
+  :we  => (:u, :e)
+  :wi  => (:u, :i)
+  :ui  => (:eu, :i)
+  else => none
+}
+
+// Unicode has each letter twice over: once to stand alone, as a keyboard types it, and once as a
+// "conjoining jamo", which spells part of a block in decomposed (NFD) text. These accept both.
+
+fn Consonant.of(char: Char) -> Consonant? {
+  match char {
+    '\u{1100}'..='\u{1112}' => Consonant.all[Int(char) - 0x1100]
+    'ㄱ'..='ㅎ' => try Consonant.all.first_where(consonant => consonant.char == char)
+    else => none
+  }
+}
+
+fn Vowel.of(char: Char) -> Vowel? {
+  match char {
+    '\u{1161}'..='\u{1175}' => Vowel.all[Int(char) - 0x1161]
+    'ㅏ'..='ㅣ' => Vowel.all[Int(char) - 0x314f]
+    else => none
+  }
+}
+
+fn Final.of(char: Char) -> Final? {
+  match char {
+    '\u{11a8}'..='\u{11c2}' => Final.all[Int(char) - 0x11a8]
+    'ㄱ'..='ㅎ' => try Final.all.first_where(final => final.char == char)
+    else => none
+  }
+}

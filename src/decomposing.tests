@@ -1,0 +1,33 @@
+import unicode
+
+expect decompose("") == ""
+expect decompose("한글") == "ㅎㅏㄴㄱㅡㄹ"
+
+test "a compound is two letters" {
+  expect decompose("값") == "ㄱㅏㅂㅅ"
+  expect decompose("뷁") == "ㅂㅜㅔㄹㄱ"
+  expect decompose("ㅘㅙㅚㅝㅞㅟㅢ") == "ㅗㅏㅗㅐㅗㅣㅜㅓㅜㅔㅜㅣㅡㅣ"
+  expect decompose("ㄳㄵㄶㄺㄻㄼㄽㄾㄿㅀㅄ") == "ㄱㅅㄴㅈㄴㅎㄹㄱㄹㅁㄹㅂㄹㅅㄹㅌㄹㅍㄹㅎㅂㅅ"
+}
+
+test "a letter with a key of its own stays whole" {
+  expect decompose("깎았얘") == "ㄲㅏㄲㅇㅏㅆㅇㅒ"
+  keyboard = "ㅂㅈㄷㄱㅅㅛㅕㅑㅐㅔㅁㄴㅇㄹㅎㅗㅓㅏㅣㅋㅌㅊㅍㅠㅜㅡㅃㅉㄸㄲㅆㅒㅖ"
+  expect decompose(keyboard) == keyboard
+}
+
+test "other characters are kept" {
+  expect decompose("A4 용지, 韓 🙂 ㆍ\n") == "A4 ㅇㅛㅇㅈㅣ, 韓 🙂 ㆍ\n"
+}
+
+test "every syllable has the same letters in Unicode's decomposed form" {
+  for code in 0xac00..=0xd7a3 {
+    block = "{Char(u32(code))}"
+    expect decompose(unicode.nfd(block)) == decompose(block)
+  }
+}
+
+test "a half-typed word is the start of the whole word" {
+  expect decompose("과일").starts_with(decompose(each("ㄱ", "고", "과", "광", "과이")))
+  expect decompose("달걀").starts_with(decompose("닭"))
+}
