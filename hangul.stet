@@ -3,6 +3,6 @@
 
 pub module
 
-part src/letters, src/syllables, src/decomposing
+part src/letters, src/syllables, src/decomposing, src/composing
 
 must not panic

@@ -93,6 +93,24 @@ table halves(vowel: Vowel) -> (Vowel, Vowel)? {
   else => none
 }
 
+// Returns the compound vowel that these two keys type, if there is one.
+table compound_vowel(first: Vowel, second: Vowel) -> Vowel? {
+  :o  | :a  => :wa
+  :o  | :ae => :wae
+  :o  | :i  => :oe
+  :u  | :eo => :wo
+  :u  | :e  => :we
+  :u  | :i  => :wi
+  :eu | :i  => :ui
+  _   | _   => none
+}
+
+// Returns the final that one key or two keys type, if there is one. Typing ㄱ twice doesn't make
+// ㄲ, or 각 followed by 가 couldn't be told from 가 followed by 까.
+fn Final.typed_as(first: Consonant, second: Consonant?) -> Final? {
+  try Final.all.first_where(final => final.first == first and final.second == second)
+}
+
 // Unicode has each letter twice over: once to stand alone, as a keyboard types it, and once as a
 // "conjoining jamo", which spells part of a block in decomposed (NFD) text. These accept both.
 

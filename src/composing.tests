@@ -1,0 +1,115 @@
+import unicode
+
+expect compose("") == ""
+expect compose("ㅇㅏㄴㄴㅕㅇㅎㅏㅅㅔㅇㅛ") == "안녕하세요"
+
+test "each key changes the text as it would on a keyboard" {
+  var shown = "", seen = List<Text>()
+  for key in "ㄱㅗㅐㄴㅎㅣ".chars {
+    shown = compose("{shown}{key}")
+    seen.push(shown)
+  }
+
+  expect seen == ["ㄱ", "고", "괘", "괜", "괞", "괜히"]
+}
+
+test "a vowel takes the final consonant into a new block" {
+  expect compose("ㄱㅏㄴㅏ") == "가나"
+  expect compose("강ㅏ") == "가아"
+  expect compose("삭ㅗㅏ") == "사과"
+}
+
+test "a doubled final moves whole" {
+  expect compose("밖ㅜ") == "바꾸"
+  expect compose("있ㅓ") == "이써"
+}
+
+test "a vowel splits every compound final" {
+  expect compose("몫ㅏ 앉ㅏ 많ㅏ 닭ㅏ 삶ㅏ 넓ㅏ") == "목사 안자 만하 달가 살마 널바"
+  expect compose("곬ㅏ 핥ㅏ 읊ㅏ 싫ㅏ 값ㅣ") == "골사 할타 을파 실하 갑시"
+}
+
+test "a letter that fits no block stands alone" {
+  expect compose("ㅋㅋㅋ ㅠㅠ ㅂㅅ ㅏㄱ") == "ㅋㅋㅋ ㅠㅠ ㅂㅅ ㅏㄱ"
+  expect compose("가ㄸ 가ㅃ 가ㅉ 각ㄱ 닭ㅅ 가ㅣ 과ㅣ") == "가ㄸ 가ㅃ 가ㅉ 각ㄱ 닭ㅅ 가ㅣ 과ㅣ"
+  expect compose("ㄱㄱㅏ") == "ㄱ가"
+}
+
+test "a compound letter counts as its two keys" {
+  expect compose("ㄱㅘ ㄷㅏㄺ ㅘ ㅄ") == "과 닭 ㅘ ㅂㅅ"
+}
+
+test "any other character ends the block" {
+  expect compose("ㄱㅏㄴ ㅏ, ㄱ1ㅏ🙂ㄴ") == "간 ㅏ, ㄱ1ㅏ🙂ㄴ"
+}
+
+test "every syllable decomposes and recomposes to itself" {
+  for code in 0xac00..=0xd7a3 {
+    block = "{Char(u32(code))}"
+    expect compose(decompose(block)) == block
+    expect compose(unicode.nfd(block)) == block
+  }
+}
+
+test "a word decomposes and recomposes to itself" (syllables: List<Syllable>) {
+  word = Text.from_chars(syllables.map(syllable => syllable.char()))
+  expect compose(decompose(word)) == word
+}
+
+// A plain model, which looks ahead in place of changing what it has written: a block is a
+// consonant, the longest vowel, and the longest final that leaves the next vowel its consonant.
+const model_initials = "ㄱㄲㄴㄷㄸㄹㅁㅂㅃㅅㅆㅇㅈㅉㅊㅋㅌㅍㅎ"
+const model_vowels = "ㅏ ㅐ ㅑ ㅒ ㅓ ㅔ ㅕ ㅖ ㅗ ㅗㅏ ㅗㅐ ㅗㅣ ㅛ ㅜ ㅜㅓ ㅜㅔ ㅜㅣ ㅠ ㅡ ㅡㅣ ㅣ"
+const model_finals = "ㄱ ㄲ ㄱㅅ ㄴ ㄴㅈ ㄴㅎ ㄷ ㄹ ㄹㄱ ㄹㅁ ㄹㅂ ㄹㅅ ㄹㅌ ㄹㅍ ㄹㅎ ㅁ ㅂ ㅂㅅ ㅅ ㅆ ㅇ ㅈ ㅊ ㅋ ㅌ ㅍ ㅎ"
+
+// Returns the position of the longest spelling that starts the text, and what follows it.
+fn longest(spellings: Str, text: Str, may_follow: fn(Str) -> Bool) -> (Int, Str)? {
+  var best: (Int, Str)? = none
+  for position, spelling in spellings.words().list() {
+    rest = text.strip_prefix(spelling) else continue
+    if may_follow(rest) and rest.size < (best?.1.size else text.size) { best = (position, rest) }
+  }
+
+  best
+}
+
+fn model_compose(keys: Str) -> Text {
+  var text = "", rest = keys
+  loop {
+    if longest(model_vowels, rest, _ => true) is some((vowel, after)) {
+      text.push_char(Char(u32(0x314f + vowel)))
+      rest = after
+      continue
+    }
+
+    key = rest.next_char() else return text
+    if model_initials.char_list().find(key) is some(initial)
+        and longest(model_vowels, rest, _ => true) is some((vowel, after_vowel)) {
+      (final, after) = longest(model_finals, after_vowel, next => {
+        longest(model_vowels, next, _ => true) is none
+      }) else (-1, after_vowel)
+
+      text.push_char(Char(u32(0xac00 + initial * 588 + vowel * 28 + final + 1)))
+      rest = after
+    } else {
+      text.push_char(key)
+    }
+  }
+}
+
+const keyboard = "ㅂㅈㄷㄱㅅㅛㅕㅑㅐㅔㅁㄴㅇㄹㅎㅗㅓㅏㅣㅋㅌㅊㅍㅠㅜㅡㅃㅉㄸㄲㅆㅒㅖ ".char_list()
+
+test "typing matches a plain model" (presses: List<u8>) {
+  keys = Text.from_chars(presses.map(press => keyboard[Int(press) % keyboard.size]))
+  expect compose(keys) == model_compose(keys)
+}
+
+test "any two keys match the model, from each kind of block" {
+  start = each("", "ㄱ", "ㅗ", "ㄱㅗ", "ㄱㅜㅓ", "ㄱㅡㄹ", "ㄱㅏㅂㅅ")
+  for first in keyboard {
+    for second in keyboard {
+      keys = "{start}{first}{second}"
+      expect compose(keys) == model_compose(keys)
+    }
+  }
+}
