@@ -3,6 +3,6 @@
 
 pub module
 
-part src/letters, src/syllables, src/decomposing, src/composing
+part src/letters, src/syllables, src/decomposing, src/composing, src/initials
 
 must not panic
