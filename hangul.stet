@@ -4,5 +4,6 @@
 pub module
 
 part src/letters, src/syllables, src/decomposing, src/composing, src/initials
+part src/endings, src/particles
 
 must not panic
