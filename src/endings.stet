@@ -2,14 +2,42 @@
 
 part of hangul
 
+import unicode
+
 // The sounds that particles tell apart. ㄹ (rieul) has its own case because 로 follows it, where
 // other consonants take 으로.
 pub type Ending = vowel | rieul | consonant
 
-// Returns the sound that a word or a phrase ends with, or none if its spelling doesn't tell.
+// Returns the sound that a word or a phrase ends with, or none if its spelling doesn't tell. It
+// looks past closing quotes, and past an aside such as the one in "사과(apple)".
 pub fn ending(word: Str) -> Ending? {
   var rest = word
-  hangul_ending(try rest.next_back())
+  while rest.next_back() is some(char) {
+    if hangul_ending(char) is some(sound) { return sound }
+    if char == ')' {
+      rest = try said_before_parenthesis(rest)
+    } else if not is_silent(char) {
+      break
+    }
+  }
+
+  none
+}
+
+// Symbols such as % and * aren't here, since they're said aloud or hide a letter.
+fn is_silent(char: Char) -> Bool {
+  char is '"' | '\'' | '`' | '’' | '”' | '»' | '」' | '』' | '〉' | '》' | '】' | ']' | '>'
+    or char is '.' | '!' | '?' | '…' | '~'
+    or unicode.is_default_ignorable(char)
+}
+
+// Takes the text up to a closing parenthesis, and returns the part that a particle agrees with.
+// Parentheses that touch a word are an aside to it. After a space they may be an aside or a word of
+// their own, so the space is left to make the sound unknown.
+fn said_before_parenthesis(text: Str) -> Str? {
+  (opened, _) = unicode.split_suffix_where(text, char => char is not '(' | ')')
+  before = try opened.strip_suffix("(")
+  if before.is_empty() { text } else { before }
 }
 
 // A lone letter is read by its name. A consonant's name ends with a consonant, as in 기역, and only
