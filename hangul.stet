@@ -4,6 +4,6 @@
 pub module
 
 part src/letters, src/syllables, src/decomposing, src/composing, src/initials
-part src/endings, src/particles
+part src/endings, src/numbers, src/particles
 
 must not panic

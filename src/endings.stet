@@ -8,12 +8,16 @@ import unicode
 // other consonants take 으로.
 pub type Ending = vowel | rieul | consonant
 
-// Returns the sound that a word or a phrase ends with, or none if its spelling doesn't tell. It
-// looks past closing quotes, and past an aside such as the one in "사과(apple)".
+// Returns the sound that a word, a number or a phrase ends with, or none if its spelling doesn't
+// tell. It looks past closing quotes, and past an aside such as the one in "사과(apple)".
 pub fn ending(word: Str) -> Ending? {
   var rest = word
   while rest.next_back() is some(char) {
     if hangul_ending(char) is some(sound) { return sound }
+    if char.is_digit() { return number_ending(word.first_bytes(rest.size + 1)) }
+
+    // A date such as 2027. 1. 2. ends with an unwritten 일.
+    if char == '.' and rest.bytes.last() is some(byte) and byte.is_digit() { return none }
     if char == ')' {
       rest = try said_before_parenthesis(rest)
     } else if not is_silent(char) {

@@ -1,0 +1,50 @@
+// Works out the sound that a number ends with, when it's read the Sino-Korean way.
+
+part of hangul
+
+import unicode
+
+// Takes text that ends with a digit. Only the last word that's said matters, so a number of any
+// length can be read without working out its value.
+fn number_ending(text: Str) -> Ending? {
+  (before, number) = unicode.split_suffix_where(text, char => char is '0'..='9' | ',' | '.')
+  if not may_precede_number(before) or number.count(".") > 1 { return none }
+
+  digits = number.replace(",", "")
+  significant = digits.trim_end_chars("0")
+  zeros = digits.size - significant.size
+  if zeros == 0 { return digit_ending(try digits.bytes.last()) }
+
+  // Fractions and codes such as 010 are read a digit at a time.
+  if digits.has('.') or digits.starts_with("0") { digit_ending('0') } else { unit_ending(zeros) }
+}
+
+// Digits that are joined to other writing may be read some other way: MP3 ends with 쓰리, $5 with
+// 달러, and 1/2 with 일.
+fn may_precede_number(before: Str) -> Bool {
+  var rest = before.trim_end_chars(number_signs)
+  char = rest.next_back() else return true
+  char.is_space()
+    or hangul_ending(char) is not none
+    or char is '"' | '\'' | '`' | '‘' | '“' | '«' | '「' | '『' | '〈' | '《' | '【' | '[' | '<'
+      | '('
+    or char is '\u{2066}'..='\u{2068}'  // These invisible marks are often put around a value.
+}
+
+const number_signs = ascii_set("+-#")
+
+table digit_ending(digit: u8) -> Ending? {
+  '2' or '4' or '5' or '9' => :vowel      // 이, 사, 오, 구
+  '1' or '7' or '8'        => :rieul      // 일, 칠, 팔
+  '0' or '3' or '6'        => :consonant  // 영 or 공, 삼, 육
+  else                     => none
+}
+
+// A round number ends with the name of a unit. Those past 해 aren't in common use.
+table unit_ending(zeros: Int) -> Ending? {
+  1..=11  => :consonant  // 십, 백, 천, 만, 억
+  12..=15 => :vowel      // 조
+  16..=19 => :consonant  // 경
+  20..=23 => :vowel      // 해
+  else    => none
+}

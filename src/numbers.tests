@@ -1,0 +1,51 @@
+test "a number ends as it's said" {
+  expect ending(each("2", "14", "-5", "3.14", "1,009", "제2", "레벨 2", "‘2’", "#42")) == :vowel
+  expect ending(each("1", "007", "0.8", "(21)")) == :rieul
+  expect ending(each("0", "3", "16", "20", "500", "10,000", "2.0", "010")) == :consonant
+}
+
+test "only a whole number ends with a unit" {
+  expect ending("1,000,000,000,000") == :vowel
+  expect ending(each("1.000000000000", "0.1000000000000", "000000000000")) == :consonant
+}
+
+test "a number past the common units is unknown only if it ends with one of them" {
+  expect ending("1" + "0".repeat(24)) is none
+  expect ending("1" + "0".repeat(24) + "2") == :vowel
+}
+
+test "digits that may be read another way are unknown" {
+  expect ending(each("MP3", "GPT-4", "$5", "1/2", "3:32", "2027-01-02", "1.2.3", "5%")) is none
+  expect ending("2027. 1. 2.") is none
+}
+
+// Spells a number out in full, in groups of four digits.
+fn spelled(digits: Str) -> Text {
+  names = "영일이삼사오육칠팔구".char_list()
+  var words = "", group_is_said = false
+  for at, digit in digits.bytes {
+    place = digits.size - 1 - at
+    if digit != '0' {
+      words.add("{names[digit - '0']}{["", "십", "백", "천"][place % 4]}")
+      group_is_said = true
+    }
+
+    if place % 4 == 0 and group_is_said {
+      words.add(["", "만", "억", "조", "경", "해"][place / 4])
+      group_is_said = false
+    }
+  }
+
+  words
+}
+
+expect spelled("230004005") == "이억삼천만사천오"
+
+test "a number ends as its spelling does" {
+  for zeros in 0..24 {
+    for head in 1..100 {
+      digits = "{head}{"0".repeat(zeros)}"
+      if digits.size <= 24 { expect ending(digits) == ending(spelled(digits)) }
+    }
+  }
+}
