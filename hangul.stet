@@ -4,6 +4,6 @@
 pub module
 
 part src/letters, src/syllables, src/decomposing, src/composing, src/initials
-part src/endings, src/numbers, src/particles
+part src/endings, src/numbers, src/particles, src/templates
 
 must not panic

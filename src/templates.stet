@@ -1,0 +1,115 @@
+// Fills in messages, with each particle in the form that suits what comes before it.
+
+part of hangul
+
+// A message whose braces and particles have been checked. In its text:
+// - `{name}` stands for a value.
+// - `{을/를}` stands for a Particle, with its two forms in either order.
+// - `{{` and `}}` stand for one brace.
+pub type Template { pieces: List<Piece> }
+
+type Piece = literal(Text) | value(Text) | particle(Particle)
+
+// Each Size is the position of a brace in the template, in bytes.
+pub type TemplateError =
+  | unclosed_brace(Size)
+  | unopened_brace(Size)
+  | empty_braces(Size)
+  | unknown_particle(Text)
+
+TemplateError is Shown {
+  fn text(self) -> Text {
+    match self {
+      :unclosed_brace(at) => "the \{ at byte {at} isn't closed"
+      :unopened_brace(at) => "the } at byte {at} closes nothing"
+      :empty_braces(at) => "the braces at byte {at} are empty"
+      :unknown_particle(forms) => "{forms} isn't a known pair of particle forms"
+    }
+  }
+}
+
+// Each case holds the value's name.
+pub type ValueError = missing(Text) | repeated(Text)
+
+ValueError is Shown {
+  fn text(self) -> Text {
+    match self {
+      :missing(name) => "no value is given for {name}"
+      :repeated(name) => "more than one value is given for {name}"
+    }
+  }
+}
+
+// Reads a template and fills it in, in one call. Each of the values is a name and its text.
+pub fn fill(template: Str, values: [(Str, Str)]) -> Text fails TemplateError | ValueError {
+  Template.parse(template).fill(values)
+}
+
+// Reads a template, so that its mistakes can be found before there's a message to show.
+pub fn Template.parse(text: Str) -> Template fails TemplateError {
+  var pieces = List<Piece>(), rest = text
+  while not rest.is_empty() {
+    (piece, after) = first_piece(rest, text.size - rest.size)
+    pieces.push(piece)
+    rest = after
+  }
+
+  Template { pieces }
+}
+
+const braces = ascii_set("\{}")
+
+// Returns the piece that starts the text, and what follows it. `at` is only for errors.
+fn first_piece(text: Str, at: Size) -> (Piece, Str) fails TemplateError {
+  if text.strip_prefix(`{{`) is some(rest) { return (:literal(`{`), rest) }
+  if text.strip_prefix(`}}`) is some(rest) { return (:literal(`}`), rest) }
+  if text.starts_with(`}`) { fail :unopened_brace(at) }
+
+  opened = text.strip_prefix(`{`) else {
+    (literal, rest) = split_at_brace(text)
+    return (:literal(literal), rest)
+  }
+
+  (field, closing) = split_at_brace(opened)
+  rest = closing.strip_prefix(`}`) else fail :unclosed_brace(at)
+  (field_piece(field.trim(), at), rest)
+}
+
+fn split_at_brace(text: Str) -> (Str, Str) {
+  end = text.find_in(braces) else text.size
+  (text[..end], text[end..])
+}
+
+fn field_piece(field: Str, at: Size) -> Piece fails TemplateError {
+  if field.is_empty() { fail :empty_braces(at) }
+  (first, some(second)) = field.cut('/') else return :value(field)
+  :particle(Particle.with_forms(first.trim(), second.trim()) else fail :unknown_particle(field))
+}
+
+fn Particle.with_forms(first: Str, second: Str) -> Particle? {
+  try Particle.all.first_where(particle => {
+    forms = (particle.after_consonant, particle.after_vowel)
+    forms == (first, second) or forms == (second, first)
+  })
+}
+
+// Returns the finished message. Values are copied as they are, even if they hold braces, and those
+// that the template doesn't name are ignored.
+pub fn Template.fill(self, values: [(Str, Str)]) -> Text fails ValueError {
+  var message = ""
+  for piece in @pieces {
+    match piece {
+      :literal(text) => message.add(text)
+      :value(name) => message.add(value_named(name, values))
+      :particle(particle) => message.add(particle.after_sound(ending(message)))
+    }
+  }
+
+  message
+}
+
+fn value_named(name: Str, values: [(Str, Str)]) -> Str fails ValueError {
+  at = values.find_where(value => value.0 == name) else fail :missing(name)
+  if values[at + 1..].any(value => value.0 == name) { fail :repeated(name) }
+  values[at].1
+}

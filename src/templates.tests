@@ -1,0 +1,70 @@
+expect fill("", []) == ""
+
+test "each particle suits the value before it" {
+  sent = Template.parse(`{누가}{이/가} {무엇}{을/를} {어디}{으로/로} 보냈다.`)
+  expect sent.fill([("누가", "민준"), ("무엇", "사과"), ("어디", "서울")])
+    == "민준이 사과를 서울로 보냈다."
+  expect sent.fill([("어디", "부산"), ("무엇", "책"), ("누가", "지우")])
+    == "지우가 책을 부산으로 보냈다."
+  expect sent.fill([("누가", "Tom"), ("무엇", "PDF"), ("어디", "LA")])
+    == "Tom이(가) PDF을(를) LA(으)로 보냈다."
+}
+
+test "a particle suits all that's written before it" {
+  expect fill(`‘{a}’{은/는}`, [("a", "책")]) == "‘책’은"
+  expect fill(`{a}님{이/가}`, [("a", "Tom")]) == "Tom님이"
+  expect fill(`{a}({b}){과/와}`, [("a", "지우"), ("b", "팀장")]) == "지우(팀장)와"
+  expect fill(`{a}{으로/로}{은/는}`, [("a", "Tom")]) == "Tom(으)로는"
+  expect fill(`{a}{이/}{이/가}`, [("a", "민준")]) == "민준이가"
+}
+
+test "an empty value doesn't borrow the sound of the word before it" {
+  expect fill(`오늘 {a}{이/가} 왔다`, [("a", "")]) == "오늘 이(가) 왔다"
+}
+
+test "every particle can be written in either order" {
+  particle = each(Particle.all)
+  (one, other) = (particle.after_consonant, particle.after_vowel)
+  word = each("집", "소", "길", "Tom")
+  expect fill(each("{word}\{{one}/{other}}", "{word}\{{other}/{one}}"), [])
+    == attach(word, particle)
+}
+
+test "spaces in braces, reused values and unused values are allowed" {
+  expect fill(`{ a }{ 과 / 와 } {a}`, [("a", "너"), ("b", "나")]) == "너와 너"
+}
+
+test "a doubled brace is one brace" {
+  expect fill(`{{a}} {{{a}}} 1/2`, [("a", "값")]) == `{a} {값} 1/2`
+}
+
+test "a value isn't read as a template" {
+  expect fill(`{a}`, [("a", `{b}{이/가}}}`), ("b", "비밀")]) == `{b}{이/가}}}`
+}
+
+test "any value appears as it was given" (value: Text) {
+  expect fill(`{a}{을/를} {a}`, [("a", value)]) == "{attach(value, :eul_reul)} {value}"
+}
+
+test "any text is its own message once its braces are doubled" (text: Text) {
+  expect fill(text.replace(`{`, `{{`).replace(`}`, `}}`), []) == text
+}
+
+test "a faulty template is refused" {
+  expect Template.parse(each(`가{a`, `가{`, `가{a{b}`)) fails :unclosed_brace(3)
+  expect Template.parse(`{a}} b`) fails :unopened_brace(3)
+  expect Template.parse(each(`a{}`, `a{ }`)) fails :empty_braces(1)
+  expect Template.parse(`{a}{은/가}`) fails :unknown_particle("은/가")
+  expect Template.parse(`{은/는/이}`) fails :unknown_particle("은/는/이")
+}
+
+test "a value has to be given exactly once" {
+  template = Template.parse(`{a} {b}`)
+  expect template.fill([("a", "하나")]) fails :missing("b")
+  expect template.fill([("a", "하나"), ("b", "둘"), ("a", "셋")]) fails :repeated("a")
+}
+
+test "an error says what's wrong" {
+  expect "{TemplateError.unclosed_brace(3)}" == `the { at byte 3 isn't closed`
+  expect "{ValueError.missing("name")}" == "no value is given for name"
+}
