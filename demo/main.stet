@@ -1,0 +1,31 @@
+// A program that uses the package. It searches a list of stations as a name is typed, and then by
+// initial consonants, and reports each search in a sentence.
+import hangul
+
+const stations: List<Text> = ["서울", "서대전", "수원", "부산", "광명", "광주", "대구"]
+
+fn search(query: Str) -> List<Text> {
+  stations.filter(station => {
+    hangul.decompose(station).starts_with(hangul.decompose(query))
+      or hangul.initials(station).starts_with(query)
+  })
+}
+
+fn report(query: Str) -> Text {
+  found = search(query).join(", ")
+  if found.is_empty() {
+    return hangul.fill(`‘{query}’{이라/라}는 역은 없습니다.`, [("query", query)])
+  }
+
+  hangul.fill(`‘{query}’{으로/로} {found}{을/를} 찾았습니다.`, [("query", query), ("found", found)])
+}
+
+fn main() {
+  var typed = ""
+  for key in "ㅅㅓㅇㅜㄹ".chars {
+    typed = hangul.compose("{typed}{key}")
+    Console.print(report(typed))
+  }
+
+  for query in ["ㄱㅈ", "평양", "Seoul"] { Console.print(report(query)) }
+}
