@@ -11,6 +11,16 @@ pub type Ending = vowel | rieul | consonant
 // Returns the sound that a word, a number or a phrase ends with, or none if its spelling doesn't
 // tell. It looks past closing quotes, and past an aside such as the one in "사과(apple)".
 pub fn ending(word: Str) -> Ending? {
+  claim if last_char(word) is some(char) and Syllable.of(char) is some(syllable) {
+    result == match syllable.final {
+      none => Ending.vowel
+      some(final) => if final.char == 'ㄹ' { Ending.rieul } else { Ending.consonant }
+    }
+  }
+
+  // The sound of an English word is never guessed.
+  claim if last_char(word) is none | some('a'..='z' | 'A'..='Z') { result is none }
+
   var rest = word
   while rest.next_back() is some(char) {
     if hangul_ending(char) is some(sound) { return sound }
@@ -26,6 +36,12 @@ pub fn ending(word: Str) -> Ending? {
   }
 
   none
+}
+
+// Only the claims above use this.
+fn last_char(text: Str) -> Char? {
+  var rest = text
+  rest.next_back()
 }
 
 // Symbols such as % and * aren't here, since they're said aloud or hide a letter.

@@ -38,7 +38,20 @@ pub fn Particle.after_sound(self, sound: Ending?) -> Str {
 }
 
 // Returns the form that follows a word.
-pub fn Particle.after(self, word: Str) -> Str { @after_sound(ending(word)) }
+pub fn Particle.after(self, word: Str) -> Str {
+  claim result == match ending(word) {
+    none => @both
+    some(:vowel) => @after_vowel
+    some(:rieul) if @after_vowel == "로" => @after_vowel
+    some(:rieul | :consonant) => @after_consonant
+  }
+
+  @after_sound(ending(word))
+}
 
 // Returns the word followed by its particle, as in "사과를", "책을" or "Tom을(를)".
-pub fn attach(word: Str, particle: Particle) -> Text { "{word}{particle.after(word)}" }
+pub fn attach(word: Str, particle: Particle) -> Text {
+  claim result == word + particle.after(word)
+
+  "{word}{particle.after(word)}"
+}
