@@ -9,9 +9,17 @@ part of hangul
 // A block or a compound letter in the input counts as the keys that type it. So you can add a key
 // to an earlier result: "값ㅣ" becomes "갑시".
 pub fn compose(letters: Str) -> Text {
+  claim chars_of(result) == typed(keys_for(chars_of(letters))).map(block => block.char())
+
+  keys = keys_of(letters)
   var blocks = List<Block>()
-  for key in keys_of(letters) { press(edit blocks, key) }
-  Text.from_chars(blocks.map(block => block.char()))
+  for at, key in keys {
+    invariant blocks == typed(keys[..at])
+
+    press(edit blocks, key)
+  }
+
+  text_of(blocks.map(block => block.char()))
 }
 
 // One character of the text that's being typed.
@@ -28,6 +36,8 @@ fn Block.char(self) -> Char {
 
 // Only the last block is open, so a key never changes an earlier one.
 fn press(edit blocks: List<Block>, key: Keystroke) {
+  claim blocks == pressed(old blocks, key)
+
   open = blocks.pop() else {
     blocks.push(alone(key))
     return

@@ -7,9 +7,16 @@ part of hangul
 //
 // A half-typed word's letters are the start of the whole word's, which suits searching as you type.
 pub fn decompose(text: Str) -> Text {
-  var letters = ""
-  for key in keys_of(text) { letters.push_char(key.char()) }
-  letters
+  claim chars_of(result) == keys_for(chars_of(text)).map(key => key.char())
+
+  text_of(keys_of(text).map(key => key.char()))
+}
+
+// `Text.from_chars`, with its result stated in the terms that this package's claims use.
+fn text_of(chars: [Char]) -> Text {
+  claim chars_of(result) == chars
+
+  Text.from_chars(chars)
 }
 
 // One press of a key. Its vowel is never a compound.
@@ -24,12 +31,21 @@ fn Keystroke.char(self) -> Char {
 }
 
 fn keys_of(text: Str) -> List<Keystroke> {
+  claim result == keys_for(chars_of(text))
+
   var keys = List<Keystroke>()
-  for char in text.chars { push_keys(edit keys, char) }
+  for char in text.chars {
+    invariant keys + keys_for(chars_of(_rest)) == keys_for(chars_of(text))
+
+    push_keys(edit keys, char)
+  }
+
   keys
 }
 
 fn push_keys(edit keys: List<Keystroke>, char: Char) {
+  claim keys == old keys + char_keys(char)
+
   if Syllable.of(char) is some(syllable) {
     keys.push(:consonant(syllable.initial))
     push_vowel(edit keys, syllable.vowel)
