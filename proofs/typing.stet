@@ -89,3 +89,106 @@ pub proof fn composing_keeps_every_letter(letters: Str) {
   typing_keeps_keys(keys_for(chars_of(letters)))
   same_text(decompose(compose(letters)), decompose(letters))
 }
+
+proof fn typed_one_more(keys: [Keystroke], key: Keystroke) {
+  claim typed(keys + [key]) == pressed(typed(keys), key)
+}
+
+proof fn typing_a_vowel(keys: [Keystroke], blocks: [Block], initial: Consonant, vowel: Vowel) {
+  spec first = halves(vowel)?.0 else vowel
+
+  require typed(keys + [Keystroke.vowel(first)])
+    == blocks + [Block.syllable(Syllable { initial, vowel: first })]
+
+  claim typed(keys + vowel_keys(vowel)) == blocks + [Block.syllable(Syllable { initial, vowel })]
+
+  if halves(vowel) is some((_, second)) {
+    typed_one_more(keys + [Keystroke.vowel(first)], :vowel(second))
+  }
+}
+
+proof fn typing_a_final(keys: [Keystroke], blocks: [Block], syllable: Syllable) {
+  require typed(keys) == blocks + [Block.syllable(Syllable { ..syllable, final: none })]
+  claim typed(keys + final_keys(syllable.final)) == blocks + [Block.syllable(syllable)]
+
+  if syllable.final is some(final) {
+    typed_one_more(keys, :consonant(final.first))
+    if final.second is some(second) {
+      typed_one_more(keys + [Keystroke.consonant(final.first)], :consonant(second))
+    }
+  }
+}
+
+// The block before may take the consonant as its final, but then the vowel takes it back.
+proof fn vowel_restores_block(open: Block, initial: Consonant, vowel: Vowel) {
+  spec new = Block.syllable(Syllable { initial, vowel })
+  claim match open.after(:consonant(initial)) {
+    (changed, none) => changed.after(:vowel(vowel)) == (open, some(new))
+    (changed, some(next)) => changed == open and next.after(:vowel(vowel)) == (new, none)
+  }
+}
+
+proof fn typing_an_opening(blocks: [Block], initial: Consonant, vowel: Vowel) {
+  claim pressed(pressed(blocks, :consonant(initial)), :vowel(vowel))
+    == blocks + [Block.syllable(Syllable { initial, vowel })]
+
+  if blocks.last() is some(open) { vowel_restores_block(open, initial, vowel) }
+}
+
+proof fn typing_a_syllable(keys: [Keystroke], syllable: Syllable) {
+  claim typed(keys + syllable_keys(syllable)) == typed(keys) + [Block.syllable(syllable)]
+
+  spec first = halves(syllable.vowel)?.0 else syllable.vowel
+  spec opened = keys + [Keystroke.consonant(syllable.initial)]
+  typed_one_more(keys, :consonant(syllable.initial))
+  typed_one_more(opened, :vowel(first))
+  typing_an_opening(typed(keys), syllable.initial, first)
+  typing_a_vowel(opened, typed(keys), syllable.initial, syllable.vowel)
+  typing_a_final(opened + vowel_keys(syllable.vowel), typed(keys), syllable)
+}
+
+// A letter outside a block, in either of Unicode's forms.
+spec fn is_loose_letter(char: Char) -> Bool { char is 'ㄱ'..='ㅣ' | '\u{1100}'..='\u{11ff}' }
+
+proof fn typing_a_char(keys: [Keystroke], char: Char) {
+  require not is_loose_letter(char)
+  claim typed(keys + char_keys(char)).map(block => block.char())
+    == typed(keys).map(block => block.char()) + [char]
+
+  if Syllable.of(char) is some(syllable) {
+    typing_a_syllable(keys, syllable)
+  } else {
+    typed_one_more(keys, :other(char))
+  }
+}
+
+proof fn typing_restores_chars(chars: [Char]) {
+  require every char in chars { not is_loose_letter(char) }
+  claim typed(keys_for(chars)).map(block => block.char()) == chars
+
+  if chars.last() is some(char) {
+    spec before = chars[..chars.size - 1]
+    typing_restores_chars(before)
+    typing_a_char(keys_for(before), char)
+    prove keys_for(chars) == keys_for(before) + char_keys(char)
+  }
+}
+
+proof fn keys_read_back(keys: [Keystroke]) {
+  require every key in keys { is_on_keyboard(key) }
+  claim keys_for(keys.map(key => key.char())) == keys
+
+  if not keys.is_empty() { keys_read_back(keys[..keys.size - 1]) }
+}
+
+// Any text of syllables comes back as itself, with whatever else it holds but loose letters, which
+// may join the block before them.
+pub proof fn text_recomposes_to_itself(text: Str) {
+  require every char in chars_of(text) { not is_loose_letter(char) }
+  claim compose(decompose(text)) == text
+
+  keys_are_on_keyboard(chars_of(text))
+  keys_read_back(keys_for(chars_of(text)))
+  typing_restores_chars(chars_of(text))
+  same_text(compose(decompose(text)), text)
+}
