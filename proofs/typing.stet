@@ -192,3 +192,51 @@ pub proof fn text_recomposes_to_itself(text: Str) {
   typing_restores_chars(chars_of(text))
   same_text(compose(decompose(text)), text)
 }
+
+// A vowel after a final takes its last consonant into a new block, and the text before is
+// untouched.
+pub proof fn vowel_takes_the_final(
+  letters: Str,
+  before: Str,
+  syllable: Syllable,
+  final: Final,
+  vowel: Vowel,
+) {
+  spec kept = if final.second is none { none } else { Final.of(final.first.char) }
+  spec moved = final.second else final.first
+
+  require syllable.final == final
+  require chars_of(letters) == chars_of(before) + [syllable.char(), vowel.char]
+
+  claim chars_of(compose(letters))
+    == chars_of(compose(before))
+      + [Syllable { ..syllable, final: kept }.char(), Syllable { initial: moved, vowel }.char()]
+
+  spec keys = keys_for(chars_of(before))
+  spec left = Syllable { ..syllable, final: kept }
+  spec right = Syllable { initial: moved, vowel }
+  final_moves_on(syllable, final, vowel)
+  keys_for_two_more(chars_of(before), syllable.char(), vowel.char)
+  typing_a_syllable(keys, left)
+  typing_a_syllable(keys + syllable_keys(left), right)
+  prove keys_for(chars_of(letters)) == keys + syllable_keys(left) + syllable_keys(right)
+}
+
+proof fn keys_for_two_more(chars: [Char], a: Char, b: Char) {
+  claim keys_for(chars + [a, b]) == keys_for(chars) + char_keys(a) + char_keys(b)
+}
+
+proof fn final_moves_on(syllable: Syllable, final: Final, vowel: Vowel) {
+  spec kept = if final.second is none { none } else { Final.of(final.first.char) }
+  spec moved = final.second else final.first
+
+  require syllable.final == final
+
+  claim char_keys(syllable.char()) + char_keys(vowel.char)
+    == syllable_keys(Syllable { ..syllable, final: kept })
+      + syllable_keys(Syllable { initial: moved, vowel })
+
+  prove char_keys(syllable.char()) == syllable_keys(syllable)
+  prove char_keys(vowel.char) == vowel_keys(vowel) by { cases vowel }
+  prove final_keys(final) == final_keys(kept) + [Keystroke.consonant(moved)] by { cases final }
+}

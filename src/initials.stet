@@ -6,10 +6,24 @@ part of hangul
 // Other characters are kept, except that a lone compound such as ㅄ is split, since some keyboards
 // join the ㅂㅅ of a query that way.
 pub fn initials(text: Str) -> Text {
+  claim if every char in chars_of(text) { not is_loose_letter(char) } {
+    chars_of(result) == chars_of(text).map(initial_or_same)
+  }
+
+  chars = text.char_list()
   var key = List<Char>()
-  for char in text.chars { push_initials(edit key, char) }
-  Text.from_chars(key)
+  for at, char in chars {
+    invariant if every done in chars[..at] { not is_loose_letter(done) } {
+      key == chars[..at].map(initial_or_same)
+    }
+
+    push_initials(edit key, char)
+  }
+
+  text_of(key)
 }
+
+spec fn initial_or_same(char: Char) -> Char { Syllable.of(char)?.initial.char else char }
 
 fn push_initials(edit key: List<Char>, char: Char) {
   // In decomposed (NFD) text, these are the vowel and the final that follow a block's initial.
