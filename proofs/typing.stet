@@ -87,7 +87,6 @@ pub proof fn composing_keeps_every_letter(letters: Str) {
 
   keys_are_on_keyboard(chars_of(letters))
   typing_keeps_keys(keys_for(chars_of(letters)))
-  same_text(decompose(compose(letters)), decompose(letters))
 }
 
 proof fn typed_one_more(keys: [Keystroke], key: Keystroke) {
@@ -101,10 +100,6 @@ proof fn typing_a_vowel(keys: [Keystroke], blocks: [Block], initial: Consonant, 
     == blocks + [Block.syllable(Syllable { initial, vowel: first })]
 
   claim typed(keys + vowel_keys(vowel)) == blocks + [Block.syllable(Syllable { initial, vowel })]
-
-  if halves(vowel) is some((_, second)) {
-    typed_one_more(keys + [Keystroke.vowel(first)], :vowel(second))
-  }
 }
 
 proof fn typing_a_final(keys: [Keystroke], blocks: [Block], syllable: Syllable) {
@@ -120,19 +115,9 @@ proof fn typing_a_final(keys: [Keystroke], blocks: [Block], syllable: Syllable) 
 }
 
 // The block before may take the consonant as its final, but then the vowel takes it back.
-proof fn vowel_restores_block(open: Block, initial: Consonant, vowel: Vowel) {
-  spec new = Block.syllable(Syllable { initial, vowel })
-  claim match open.after(:consonant(initial)) {
-    (changed, none) => changed.after(:vowel(vowel)) == (open, some(new))
-    (changed, some(next)) => changed == open and next.after(:vowel(vowel)) == (new, none)
-  }
-}
-
 proof fn typing_an_opening(blocks: [Block], initial: Consonant, vowel: Vowel) {
   claim pressed(pressed(blocks, :consonant(initial)), :vowel(vowel))
     == blocks + [Block.syllable(Syllable { initial, vowel })]
-
-  if blocks.last() is some(open) { vowel_restores_block(open, initial, vowel) }
 }
 
 proof fn typing_a_syllable(keys: [Keystroke], syllable: Syllable) {
@@ -140,8 +125,6 @@ proof fn typing_a_syllable(keys: [Keystroke], syllable: Syllable) {
 
   spec first = halves(syllable.vowel)?.0 else syllable.vowel
   spec opened = keys + [Keystroke.consonant(syllable.initial)]
-  typed_one_more(keys, :consonant(syllable.initial))
-  typed_one_more(opened, :vowel(first))
   typing_an_opening(typed(keys), syllable.initial, first)
   typing_a_vowel(opened, typed(keys), syllable.initial, syllable.vowel)
   typing_a_final(opened + vowel_keys(syllable.vowel), typed(keys), syllable)
@@ -155,11 +138,7 @@ proof fn typing_a_char(keys: [Keystroke], char: Char) {
   claim typed(keys + char_keys(char)).map(block => block.char())
     == typed(keys).map(block => block.char()) + [char]
 
-  if Syllable.of(char) is some(syllable) {
-    typing_a_syllable(keys, syllable)
-  } else {
-    typed_one_more(keys, :other(char))
-  }
+  if Syllable.of(char) is some(syllable) { typing_a_syllable(keys, syllable) }
 }
 
 proof fn typing_restores_chars(chars: [Char]) {
@@ -170,7 +149,6 @@ proof fn typing_restores_chars(chars: [Char]) {
     spec before = chars[..chars.size - 1]
     typing_restores_chars(before)
     typing_a_char(keys_for(before), char)
-    prove keys_for(chars) == keys_for(before) + char_keys(char)
   }
 }
 
