@@ -20,3 +20,21 @@ SPEC.md is silent on these, so each is a decision that the owner may want to cha
 5. A word never gets the wrong particle. If its ending sound is unknown, I'm shown both forms.
 6. What I put into a message appears exactly as I gave it, and a faulty template is refused rather
    than half filled in.
+
+## Other rules
+- `compose` treats every letter as typed, so 좋아ㅋㅋ becomes 좋앜ㅋ, as it does on a keyboard.
+- Two lone consonants never join: ㄱㄱ isn't ㄲ, and a lone ㅄ comes out of `compose` and `initials` as
+  ㅂㅅ. Two lone vowels do join, so ㅗㅏ is ㅘ.
+- Old Hangul isn't assembled. Its obsolete letters pass through, and the modern ones beside them
+  count as loose letters. `initials` drops the vowel and final of an old block, as of a modern one.
+- Half-width and circled Hangul count as other characters.
+- A compound final takes 으로, even where it's said as ㄹ (여덟으로).
+- A word is never rewritten to suit its particle, so 나 with 이/가 is 나가 and not 내가.
+- A word that ends with a space has an unknown sound, so an empty value never takes its particle
+  from the word before the space. Invisible characters are passed over.
+- Parentheses after a space, or inside other parentheses, leave the sound unknown. Those around the
+  whole text are read as quotes, and so are square and angle brackets anywhere.
+- Digits that are joined to other writing than Hangul ($5, GPT-4, 1/2, 3:30, 2027-01-02) have an
+  unknown sound. So do digits with two points or a trailing one, and a whole number that ends with
+  24 or more zeros.
+- Spaces just inside a template's braces are ignored, as are values that it doesn't name.
