@@ -64,7 +64,7 @@ of 이다 with the bare `{이/}`, as in `{이/}지만`.
   changes nothing else.
 - `attach` gives a word that ends with a block the form for that block's final, and gives both forms
   to an empty word or one that ends with a letter from A to Z.
-- No call panics.
+- No call panics or loops forever.
 
 ## What's only tested
 - The tables that the proofs rely on: which letter is which, what each compound is made of, and how

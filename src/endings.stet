@@ -11,6 +11,7 @@ pub type Ending = vowel | rieul | consonant
 // Returns the sound that a word, a number or a phrase ends with, or none if its spelling doesn't
 // tell. It looks past closing quotes, and past an aside such as the one in "사과(apple)".
 pub fn ending(word: Str) -> Ending? {
+  claim terminates
   claim if last_char(word) is some(char) and Syllable.of(char) is some(syllable) {
     result == match syllable.final {
       none => Ending.vowel

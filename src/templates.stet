@@ -47,6 +47,8 @@ pub fn fill(template: Str, values: [(Str, Str)]) -> Text fails TemplateError | V
 
 // Reads a template, so that its mistakes can be found before there's a message to show.
 pub fn Template.parse(text: Str) -> Template fails TemplateError {
+  claim terminates
+
   var pieces = List<Piece>(), rest = text
   while not rest.is_empty() {
     (piece, after) = first_piece(rest, text.size - rest.size)
