@@ -1,4 +1,5 @@
 import unicode
+import ./characters { chars_where, is_modern_hangul, is_visible }
 
 test "a word ends with its last block's final, or else its vowel" {
   expect ending(each("사과", "학교", "의사", "Apple 워치")) == :vowel
@@ -10,6 +11,16 @@ test "a lone letter ends as its name does" {
   expect ending(each("ㅏ", "ㅢ", "ㅠㅠ")) == :vowel
   expect ending("ㄹ") == :rieul
   expect ending(each("ㄱ", "ㅇ", "ㄸ", "ㅃ", "ㅉ", "ㄺ", "ㅋㅋ")) == :consonant
+}
+
+test "every lone letter ends as its name does" {
+  consonants = "기역 쌍기역 시옷 니은 지읒 히읗 디귿 쌍디귿 리을 기역 미음 비읍 시옷 티읕 피읖 히읗 미음 비읍 쌍비읍 시옷 시옷 쌍시옷 이응 지읒 쌍지읒 치읓 키읔 티읕 피읖 히읗"
+  vowels = "아 애 야 얘 어 에 여 예 오 와 왜 외 요 우 워 웨 위 유 으 의 이"
+
+  // A compound is listed by its second half.
+  names = "{consonants} {vowels}"
+  expect chars_where(char => char is 'ㄱ'..='ㅣ').char_list().map(letter => ending("{letter}"))
+    == names.words().map(name => ending(name))
 }
 
 test "other writing has no known ending" {
@@ -27,6 +38,31 @@ test "quotes, closing punctuation and invisible characters aren't said" {
   expect ending(each("‘책’", "\"책\"", "「책」", "[책]", "<책>", "책?!", "“책…”")) == :consonant
   expect ending("\u{2068}사과\u{2069}") == :vowel
   expect ending(each("‘Tom’", "''", "책 ''", "?!")) is none
+}
+
+const closing_marks = "!\"'.>?]`~»’”…〉》」』】"
+
+test "each closing mark leaves the sound as it was" {
+  word = each("사과", "서울", "책", "Tom", "")
+  expect ending("{word}{each(closing_marks.char_list())}") == ending(word)
+}
+
+test "no other visible character is read past" {
+  expect chars_where(char => {
+    not is_modern_hangul(char)
+      and not char.is_digit()
+      and is_visible(char)
+      and ending("책{char}") is not none
+  }) == closing_marks
+}
+
+test "every invisible character is read past" {
+  expect chars_where(char => not is_visible(char) and ending("물{char}") != :rieul) == ""
+}
+
+test "a symbol or a foreign letter after Hangul or a number leaves the sound unknown" {
+  expect ending(each("카페+", "카페é", "다#", "30°", "30%", "사과,", "사과-", "３", "②", "㉮", "ﾡ"))
+    is none
 }
 
 test "an aside in parentheses is passed over" {

@@ -1,3 +1,5 @@
+import ./characters { chars_where, is_modern_hangul, is_visible }
+
 test "a number ends as it's said" {
   expect ending(each("2", "14", "-5", "3.14", "1,009", "제2", "레벨 2", "‘2’", "#42")) == :vowel
   expect ending(each("1", "007", "0.8", "(21)")) == :rieul
@@ -17,6 +19,31 @@ test "a number past the common units is unknown only if it ends with one of them
 test "digits that may be read another way are unknown" {
   expect ending(each("MP3", "GPT-4", "$5", "1/2", "3:32", "2027-01-02", "1.2.3", "5%")) is none
   expect ending("2027. 1. 2.") is none
+}
+
+const signs = "#+-"
+const opening_marks = "\"'(<[`«‘“〈《「『【"
+
+test "a number may follow a space, Hangul or an opening mark, with or without a sign" {
+  before = each("", " ", "\n", "\u{a0}", "\u{3000}", "제", "ㄱ", "\u{2066}", "\u{2067}", "\u{2068}")
+  sign = each("", "#", "+", "-")
+  expect ending("{before}{sign}2") == :vowel
+  expect ending("{each(opening_marks.char_list())}{sign}3") == :consonant
+}
+
+test "no other visible character may stand before a number" {
+  expect chars_where(char => {
+    not is_modern_hangul(char)
+      and not char.is_space()
+      and is_visible(char)
+      and char is not '0'..='9' | ',' | '.'
+      and ending("{char}2") is not none
+  }) == Text.from_chars((signs + opening_marks).char_list().sorted())
+}
+
+test "a price or a range is unknown, with or without a sign" {
+  expect ending("{each("₩", "€", "$", "~", "3~", "1", "A")}{each(signs.char_list())}5") is none
+  expect ending(each("₩5", "€5", "~5", "3~5")) is none
 }
 
 // Spells a number out in full, in groups of four digits.
