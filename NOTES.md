@@ -31,7 +31,9 @@ SPEC.md is silent on these, so each is a decision that the owner may want to cha
 - A compound final takes 으로, even where it's said as ㄹ (여덟으로).
 - A word is never rewritten to suit its particle, so 나 with 이/가 is 나가 and not 내가.
 - A word that ends with a space has an unknown sound, so an empty value never takes its particle
-  from the word before the space. Invisible characters are passed over.
+  from the word before the space.
+- Invisible characters are passed over, both at a word's end and before a number. So $5 is unknown
+  even with the marks that a localization library puts around the 5.
 - Parentheses after a space, or inside other parentheses, leave the sound unknown. Those around the
   whole text are read as quotes, and so are square and angle brackets anywhere.
 - Digits that are joined to other writing than Hangul ($5, GPT-4, 1/2, 3:30, 2027-01-02) have an

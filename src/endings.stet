@@ -28,7 +28,7 @@ pub fn ending(word: Str) -> Ending? {
     if char.is_digit() { return number_ending(word.first_bytes(rest.size + 1)) }
 
     // A date such as 2027. 1. 2. ends with an unwritten 일.
-    if char == '.' and rest.bytes.last() is some(byte) and byte.is_digit() { return none }
+    if char == '.' and ends_with_digit(rest) { return none }
     if char == ')' {
       rest = try said_before_parenthesis(rest)
     } else if not is_silent(char) {
@@ -39,7 +39,11 @@ pub fn ending(word: Str) -> Ending? {
   none
 }
 
-// Only the claims above use this.
+fn ends_with_digit(text: Str) -> Bool {
+  (visible, _) = unicode.split_suffix_where(text, char => unicode.is_default_ignorable(char))
+  last_char(visible) is some('0'..='9')
+}
+
 fn last_char(text: Str) -> Char? {
   var rest = text
   rest.next_back()

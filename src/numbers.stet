@@ -20,18 +20,18 @@ fn number_ending(text: Str) -> Ending? {
 }
 
 // Digits that are joined to other writing may be read some other way: MP3 ends with 쓰리, $5 with
-// 달러, and 1/2 with 일.
+// 달러, and 1/2 with 일. An invisible mark, as is often put around a value, doesn't part them.
 fn may_precede_number(before: Str) -> Bool {
-  var rest = before.trim_end_chars(number_signs)
-  char = rest.next_back() else return true
+  (rest, _) = unicode.split_suffix_where(before, char => {
+    char is '+' | '-' | '#' or unicode.is_default_ignorable(char)
+  })
+
+  char = last_char(rest) else return true
   char.is_space()
     or hangul_ending(char) is not none
     or char is '"' | '\'' | '`' | '‘' | '“' | '«' | '「' | '『' | '〈' | '《' | '【' | '[' | '<'
       | '('
-    or char is '\u{2066}'..='\u{2068}'  // These invisible marks are often put around a value.
 }
-
-const number_signs = ascii_set("+-#")
 
 table digit_ending(digit: u8) -> Ending? {
   '2' or '4' or '5' or '9' => :vowel      // 이, 사, 오, 구

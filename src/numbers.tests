@@ -46,6 +46,35 @@ test "a price or a range is unknown, with or without a sign" {
   expect ending(each("₩5", "€5", "~5", "3~5")) is none
 }
 
+// Localization libraries put U+2068 and U+2069 around each value, and a reader sees neither.
+test "an invisible mark doesn't part digits from what they're joined to" {
+  expect ending("{each("$", "GPT-", "MP", "1/", "3:", "2027-01-")}\u{2068}3\u{2069}") is none
+  expect ending("2027. 1. \u{2068}2\u{2069}.") is none
+  expect ending(each("-\u{2068}2\u{2069}", "\u{2068}제\u{2069}\u{2068}2\u{2069}")) == :vowel
+}
+
+test "every invisible character before a number is passed over" {
+  expect chars_where(char => {
+    not is_visible(char) and (ending("제{char}2") != :vowel or ending("${char}2") is not none)
+  }) == ""
+}
+
+test "an invisible mark never makes up a sound, or changes one" {
+  pieces = ["", "책", "소", "A", "2", "0", ".", ",", "-", " ", "(", ")", "'"]
+  for a in pieces {
+    for b in pieces {
+      for c in pieces {
+        for d in pieces {
+          seen = ending("{a}{b}{c}{d}")
+          for marked in ["{a}\u{2068}{b}{c}{d}", "{a}{b}\u{2068}{c}{d}", "{a}{b}{c}\u{2069}{d}"] {
+            expect ending(marked) is none or ending(marked) == seen
+          }
+        }
+      }
+    }
+  }
+}
+
 // Spells a number out in full, in groups of four digits.
 fn spelled(digits: Str) -> Text {
   names = "영일이삼사오육칠팔구".char_list()
