@@ -5,6 +5,6 @@ pub module
 
 part src/letters, src/syllables, src/decomposing, src/composing, src/initials
 part src/endings, src/numbers, src/particles, src/templates
-part proofs/typing
+part proofs/text, proofs/typing
 
 must not panic

@@ -2,8 +2,6 @@
 
 part of hangul
 
-spec fn chars_of(text: Str) -> [Char] { text.chars.remaining() }
-
 spec fn keys_for(chars: [Char]) -> [Keystroke] { chars.flat_map(char_keys) }
 
 spec fn char_keys(char: Char) -> [Keystroke] {
@@ -38,14 +36,6 @@ spec fn pressed(blocks: [Block], key: Keystroke) -> [Block] {
   open = blocks.last() else return [alone(key)]
   (changed, started) = open.after(key)
   blocks[..blocks.size - 1] + if started is some(next) { [changed, next] } else { [changed] }
-}
-
-// Texts with the same characters are the same text.
-proof fn same_text(a: Str, b: Str) {
-  require chars_of(a) == chars_of(b)
-  claim a == b
-
-  utf8_back(a, b)
 }
 
 spec fn is_on_keyboard(key: Keystroke) -> Bool { char_keys(key.char()) == [key] }
@@ -85,8 +75,7 @@ proof fn keys_are_on_keyboard(chars: [Char]) {
 pub proof fn composing_keeps_every_letter(letters: Str) {
   claim decompose(compose(letters)) == decompose(letters)
 
-  keys_are_on_keyboard(chars_of(letters))
-  typing_keeps_keys(keys_for(chars_of(letters)))
+  composing_keeps_keys(letters)
 }
 
 proof fn typed_one_more(keys: [Keystroke], key: Keystroke) {
@@ -217,4 +206,40 @@ proof fn final_moves_on(syllable: Syllable, final: Final, vowel: Vowel) {
   prove char_keys(syllable.char()) == syllable_keys(syllable)
   prove char_keys(vowel.char) == vowel_keys(vowel) by { cases vowel }
   prove final_keys(final) == final_keys(kept) + [Keystroke.consonant(moved)] by { cases final }
+}
+
+// Composing again after each key, or after any run of them, shows what typing it all at once does.
+pub proof fn typing_can_be_resumed(first: Str, more: Str, resumed: Str, whole: Str) {
+  require resumed == compose(first) + more
+  require whole == first + more
+
+  claim compose(resumed) == compose(whole)
+
+  composing_keeps_keys(first)
+  chars_of_joined(compose(first), more, resumed)
+  chars_of_joined(first, more, whole)
+  same_text(compose(resumed), compose(whole))
+}
+
+// Wherever the typing of a word stops, the keys of what's shown are the start of the word's keys.
+pub proof fn half_typed_word_is_a_prefix(word: Str, keys_so_far: Str) {
+  require decompose(word).starts_with(keys_so_far)
+
+  claim decompose(word).starts_with(decompose(compose(keys_so_far)))
+
+  spec keys = keys_for(chars_of(word))
+  spec done = keys[..chars_of(keys_so_far).size]
+  chars_of_prefix(keys_so_far, decompose(word))
+  keys_are_on_keyboard(chars_of(word))
+  prove chars_of(keys_so_far) == done.map(key => key.char())
+  keys_read_back(done)
+  same_text(decompose(keys_so_far), keys_so_far)
+  composing_keeps_every_letter(keys_so_far)
+}
+
+proof fn composing_keeps_keys(letters: Str) {
+  claim keys_for(chars_of(compose(letters))) == keys_for(chars_of(letters))
+
+  keys_are_on_keyboard(chars_of(letters))
+  typing_keeps_keys(keys_for(chars_of(letters)))
 }

@@ -104,6 +104,31 @@ test "typing matches a plain model" (presses: List<u8>) {
   expect compose(keys) == model_compose(keys)
 }
 
+// These two tests start again at every key, so they keep their inputs short.
+type Presses = List<u8> where it.size <= 40
+type Word = List<Syllable> where it.size <= 20
+
+test "composing after each key is the same as typing it all" (presses: Presses) {
+  var keys = "", shown = ""
+  for press in presses {
+    key = keyboard[Int(press) % keyboard.size]
+    keys.push_char(key)
+    shown = compose("{shown}{key}")
+    expect shown == model_compose(keys)
+  }
+}
+
+test "at each key of a word, what's shown is the start of its keys" (syllables: Word) {
+  word = Text.from_chars(syllables.map(syllable => syllable.char()))
+  var shown = ""
+  for key in decompose(word).chars {
+    shown = compose("{shown}{key}")
+    expect decompose(word).starts_with(decompose(shown))
+  }
+
+  expect shown == word
+}
+
 test "any two keys match the model, from each kind of block" {
   start = each("", "ㄱ", "ㅗ", "ㄱㅗ", "ㄱㅜㅓ", "ㄱㅡㄹ", "ㄱㅏㅂㅅ")
   for first in keyboard {
