@@ -243,3 +243,37 @@ proof fn composing_keeps_keys(letters: Str) {
   keys_are_on_keyboard(chars_of(letters))
   typing_keeps_keys(keys_for(chars_of(letters)))
 }
+
+// A block, a lone letter, or a letter of decomposed (NFD) text. This doesn't use the package's
+// tables, so the claims that name it also check which characters they accept.
+spec fn is_block_or_letter(char: Char) -> Bool {
+  char is '가'..='힣' | 'ㄱ'..='ㅣ'
+    or char is '\u{1100}'..='\u{1112}' | '\u{1161}'..='\u{1175}' | '\u{11a8}'..='\u{11c2}'
+}
+
+// Anything that isn't modern Hangul is kept, and parts the letters before it from those after it.
+pub proof fn other_characters_pass_through(text: Str, before: Str, char: Char, after: Str) {
+  require not is_block_or_letter(char)
+  require chars_of(text) == chars_of(before) + [char] + chars_of(after)
+
+  claim chars_of(decompose(text))
+    == chars_of(decompose(before)) + [char] + chars_of(decompose(after))
+
+  claim chars_of(compose(text)) == chars_of(compose(before)) + [char] + chars_of(compose(after))
+
+  prove char_keys(char) == [Keystroke.other(char)]
+  prove keys_for(chars_of(text))
+    == keys_for(chars_of(before)) + [Keystroke.other(char)] + keys_for(chars_of(after))
+
+  typing_starts_afresh(keys_for(chars_of(before)), char, keys_for(chars_of(after)))
+}
+
+proof fn typing_starts_afresh(before: [Keystroke], char: Char, after: [Keystroke]) {
+  claim typed(before + [Keystroke.other(char)] + after)
+    == typed(before) + [Block.other(char)] + typed(after)
+
+  if after.last() is some(key) {
+    typing_starts_afresh(before, char, after[..after.size - 1])
+    typed_one_more(before + [Keystroke.other(char)] + after[..after.size - 1], key)
+  }
+}

@@ -1,4 +1,5 @@
 import unicode
+import ./characters { chars_where, is_modern_hangul }
 
 expect decompose("") == ""
 expect decompose("한글") == "ㅎㅏㄴㄱㅡㄹ"
@@ -18,6 +19,23 @@ test "a letter with a key of its own stays whole" {
 
 test "other characters are kept" {
   expect decompose("A4 용지, 韓 🙂 ㆍ\n") == "A4 ㅇㅛㅇㅈㅣ, 韓 🙂 ㆍ\n"
+}
+
+test "old, half-width and circled Hangul pass through, like every other character" {
+  expect chars_where(char => {
+    not is_modern_hangul(char)
+      and (decompose("가{char}ㅏ") != "ㄱㅏ{char}ㅏ" or compose("ㄱㅏ{char}ㅏ") != "가{char}ㅏ")
+  }) == ""
+}
+
+test "the modern letters of an old block are loose letters" {
+  expect compose("\u{1112}\u{119e}\u{11ab}") == "ㅎ\u{119e}ㄴ"
+}
+
+test "all modern Hangul comes apart into the keyboard's keys" {
+  keys = decompose(chars_where(is_modern_hangul))
+  expect Text.from_chars(Set.of(keys.char_list()).keys().sorted())
+    == "ㄱㄲㄴㄷㄸㄹㅁㅂㅃㅅㅆㅇㅈㅉㅊㅋㅌㅍㅎㅏㅐㅑㅒㅓㅔㅕㅖㅗㅛㅜㅠㅡㅣ"
 }
 
 test "every syllable has the same letters in Unicode's decomposed form" {
