@@ -4,7 +4,7 @@
 pub module
 
 part src/letters, src/syllables, src/decomposing, src/composing, src/initials
-part src/endings, src/numbers, src/particles, src/templates
-part proofs/text, proofs/typing
+part src/text, src/endings, src/numbers, src/particles, src/templates
+part proofs/text, proofs/typing, proofs/sounds
 
 must not panic

@@ -25,3 +25,21 @@ proof fn chars_of_prefix(start: Str, whole: Str) {
 
   utf8_chars_join(start, whole.bytes[start.size..])
 }
+
+// Where the longest suffix begins whose characters all pass a test.
+spec fn suffix_start(chars: [Char], passes: fn(Char) -> Bool) -> Int {
+  (chars.find_last_where(char => not passes(char)) else -1) + 1
+}
+
+proof fn ascii_is_its_bytes(text: Str) {
+  require every char in chars_of(text) { Int(char) < 128 }
+  claim chars_of(text) == text.bytes.map(byte => Char(byte))
+  decreases text.size
+
+  if text.size > 0 {
+    utf8_rest(text)
+    prove text[0] < 128 by { prove Int(chars_of(text)[0]) == utf8_point(text, 0) }
+    prove chars_of(text) == [Char(text[0])] + chars_of(text[1..])
+    ascii_is_its_bytes(text[1..])
+  }
+}

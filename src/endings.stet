@@ -12,6 +12,7 @@ pub type Ending = vowel | rieul | consonant
 // tell. It looks past closing quotes, and past an aside such as the one in "사과(apple)".
 pub fn ending(word: Str) -> Ending? {
   claim terminates
+  claim result == sound_of(chars_of(word))
   claim if last_char(word) is some(char) and Syllable.of(char) is some(syllable) {
     result == match syllable.final {
       none => Ending.vowel
@@ -23,7 +24,10 @@ pub fn ending(word: Str) -> Ending? {
   claim if last_char(word) is none | some('a'..='z' | 'A'..='Z') { result is none }
 
   var rest = word
-  while rest.next_back() is some(char) {
+  while pop_char(edit rest) is some(char) {
+    invariant rest.size <= word.size and rest == word.bytes[..rest.size]
+    invariant sound_of(chars_of(rest)) == sound_of(chars_of(word))
+
     if hangul_ending(char) is some(sound) { return sound }
     if char.is_digit() { return number_ending(word.first_bytes(rest.size + 1)) }
 
@@ -40,17 +44,16 @@ pub fn ending(word: Str) -> Ending? {
 }
 
 fn ends_with_digit(text: Str) -> Bool {
-  (visible, _) = unicode.split_suffix_where(text, char => unicode.is_default_ignorable(char))
-  last_char(visible) is some('0'..='9')
-}
+  claim result == (last_except(chars_of(text), is_invisible) is some('0'..='9'))
 
-fn last_char(text: Str) -> Char? {
-  var rest = text
-  rest.next_back()
+  (visible, _) = split_suffix_where(text, char => unicode.is_default_ignorable(char))
+  last_char(visible) is some('0'..='9')
 }
 
 // Symbols such as % and * aren't here, since they're said aloud or hide a letter.
 fn is_silent(char: Char) -> Bool {
+  claim result == (is_closing_mark(char) or is_invisible(char))
+
   char is '"' | '\'' | '`' | '’' | '”' | '»' | '」' | '』' | '〉' | '》' | '】' | ']' | '>'
     or char is '.' | '!' | '?' | '…' | '~'
     or unicode.is_default_ignorable(char)
@@ -60,14 +63,26 @@ fn is_silent(char: Char) -> Bool {
 // Parentheses that touch a word are an aside to it. After a space they may be an aside or a word of
 // their own, so the space is left to make the sound unknown.
 fn said_before_parenthesis(text: Str) -> Str? {
-  (opened, _) = unicode.split_suffix_where(text, char => char is not '(' | ')')
-  before = try opened.strip_suffix("(")
+  spec chars = chars_of(text)
+  claim if chars.find_last_where(char => char is '(' | ')') is some(at) and chars[at] == '(' {
+    result is some(said) and chars_of(said) == if at == 0 { chars } else { chars[..at] }
+  } else {
+    result is none
+  }
+
+  claim if result is some(said) { text.starts_with(said) }
+
+  (opened, _) = split_suffix_where(text, char => char is not '(' | ')')
+  var before = opened
+  if pop_char(edit before) != '(' { return none }
   if before.is_empty() { text } else { before }
 }
 
 // A lone letter is read by its name. A consonant's name ends with a consonant, as in 기역, and only
 // 리을 ends with ㄹ. A compound's ends with the name of its second half, which is never ㄹ.
 fn hangul_ending(char: Char) -> Ending? {
+  claim result == hangul_sound(char)
+
   if Syllable.of(char) is some(syllable) {
     final_ending(syllable.final else return :vowel)
   } else if Final.of(char) is some(final) {

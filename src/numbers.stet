@@ -7,10 +7,23 @@ import unicode
 // Takes text that ends with a digit. Only the last word that's said matters, so a number of any
 // length can be read without working out its value.
 fn number_ending(text: Str) -> Ending? {
-  (before, number) = unicode.split_suffix_where(text, char => char is '0'..='9' | ',' | '.')
-  if not may_precede_number(before) or number.count(".") > 1 { return none }
+  claim result == number_sound(chars_of(text))
+
+  (before, number) = split_suffix_where(text, char => char is '0'..='9' | ',' | '.')
+  if not may_precede_number(before) { return none }
 
   digits = number.replace(",", "")
+  proof commas_are_dropped(number, digits)
+  digits_ending(digits)
+}
+
+// Takes a number without its commas.
+fn digits_ending(digits: Str) -> Ending? {
+  claim result == digits_sound(digits.bytes.map(byte => Char(byte)))
+
+  proof points_are_counted(digits)
+  if digits.count(".") > 1 { return none }
+
   significant = digits.trim_end_chars("0")
   zeros = digits.size - significant.size
   if zeros == 0 { return digit_ending(try digits.bytes.last()) }
@@ -22,7 +35,9 @@ fn number_ending(text: Str) -> Ending? {
 // Digits that are joined to other writing may be read some other way: MP3 ends with 쓰리, $5 with
 // 달러, and 1/2 with 일. An invisible mark, as is often put around a value, doesn't part them.
 fn may_precede_number(before: Str) -> Bool {
-  (rest, _) = unicode.split_suffix_where(before, char => {
+  claim result == not is_joined(chars_of(before))
+
+  (rest, _) = split_suffix_where(before, char => {
     char is '+' | '-' | '#' or unicode.is_default_ignorable(char)
   })
 

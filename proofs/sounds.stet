@@ -1,0 +1,114 @@
+// Describes the sound that any text ends with, in the terms of README.md and NOTES.md. It shares no
+// list of characters with the code, so that a slip in either one is caught.
+
+part of hangul
+
+import unicode
+
+spec fn sound_of(text: [Char]) -> Ending? {
+  decreases text.size
+
+  last = try text.last()
+  before = text[..text.size - 1]
+  if hangul_sound(last) is some(sound) { return sound }
+  if last is '0'..='9' { return number_sound(text) }
+  if last == '.' and last_except(before, is_invisible) is some('0'..='9') { return none }
+  if is_closing_mark(last) or is_invisible(last) { return sound_of(before) }
+  if last != ')' { return none }
+
+  at = try before.find_last_where(char => char is '(' | ')')
+  if before[at] == ')' { return none }
+  sound_of(if at == 0 { before } else { before[..at] })
+}
+
+// This goes by Unicode's numbering, in which ㄹ is the eighth final, and not by the package's
+// tables.
+spec fn hangul_sound(char: Char) -> Ending? {
+  match char {
+    '가'..='힣' => match (Int(char) - 0xac00) % 28 {
+      0 => :vowel
+      8 => :rieul
+      else => :consonant
+    }
+    'ㅏ'..='ㅣ' | '\u{1161}'..='\u{1175}' => :vowel
+    'ㄹ' | '\u{11af}' => :rieul
+    'ㄱ'..='ㅎ' | '\u{11a8}'..='\u{11c2}' => :consonant
+    else => none
+  }
+}
+
+spec fn is_closing_mark(char: Char) -> Bool {
+  [
+    '"', '\'', '`', '’', '”', '»', '」', '』', '〉', '》', '】', ']', '>', '.', '!', '?', '…', '~',
+  ].has(char)
+}
+
+spec fn is_opening_mark(char: Char) -> Bool {
+  ['"', '\'', '`', '‘', '“', '«', '「', '『', '〈', '《', '【', '[', '<', '('].has(char)
+}
+
+spec fn is_invisible(char: Char) -> Bool { unicode.is_default_ignorable(char) }
+
+spec fn last_except(text: [Char], is_skipped: fn(Char) -> Bool) -> Char? {
+  text[try text.find_last_where(char => not is_skipped(char))]
+}
+
+spec fn number_sound(text: [Char]) -> Ending? {
+  start = (text.find_last_where(char => char is not '0'..='9' | ',' | '.') else -1) + 1
+  if is_joined(text[..start]) {
+    none
+  } else {
+    digits_sound(text[start..].filter(char => char != ','))
+  }
+}
+
+// True if a number after this text would be joined to other writing than Hangul.
+spec fn is_joined(before: [Char]) -> Bool {
+  last_except(before, char => char is '+' | '-' | '#' or is_invisible(char)) is some(char)
+    and not (char.is_space() or hangul_sound(char) is not none or is_opening_mark(char))
+}
+
+// The sound is that of the last word that's said, which is a digit or a unit.
+spec fn digits_sound(digits: [Char]) -> Ending? {
+  points = digits.count(char => char == '.')
+  zeros = digits.size - 1 - (digits.find_last_where(char => char != '0') else -1)
+  last = try digits.last()
+  if points > 1 or last is not '0'..='9' { return none }
+  if zeros == 0 or points == 1 or digits[0] == '0' {
+    return hangul_sound(
+      ['영', '일', '이', '삼', '사', '오', '육', '칠', '팔', '구'][Int(last) - '0']
+    )
+  }
+
+  hangul_sound(
+    if zeros < 4 {
+      ['십', '백', '천'][zeros - 1]
+    } else {
+      try ['만', '억', '조', '경', '해'].get(zeros / 4 - 1)
+    }
+  )
+}
+
+proof fn commas_are_dropped(number: Str, digits: Str) {
+  require every char in chars_of(number) { Int(char) < 128 }
+  require digits == number.bytes.replace(",", "")
+  claim digits.bytes.map(byte => Char(byte)) == chars_of(number).filter(char => char != ',')
+
+  ascii_is_its_bytes(number)
+  replacing_commas_filters(number)
+}
+
+proof fn replacing_commas_filters(bytes: [u8]) {
+  claim bytes.replace(",", "") == bytes.filter(byte => byte != ',')
+
+  if bytes.find_bytes(",") is some(at) {
+    replacing_commas_filters(bytes[at + 1..])
+    prove bytes == bytes[..at] + [','] + bytes[at + 1..]
+  }
+}
+
+proof fn points_are_counted(bytes: [u8]) {
+  claim bytes.count_occurrences(".") == bytes.count(byte => byte == '.')
+
+  if bytes.find_bytes(".") is some(at) { points_are_counted(bytes[at + 1..]) }
+}

@@ -1,0 +1,53 @@
+// Reads text from its end, with each result stated in the characters that this package's claims
+// use.
+
+part of hangul
+
+fn last_char(text: Str) -> Char? {
+  claim result == chars_of(text).last()
+
+  var rest = text
+  pop_char(edit rest)
+}
+
+fn pop_char(edit text: Str) -> Char? {
+  claim (old text).starts_with(text)
+  claim (result is none) == (old text.size == 0)
+  claim if result is some(char) {
+    text.size + char.utf8_size() == old text.size and chars_of(old text) == chars_of(text) + [char]
+  } else {
+    chars_of(old text) == []
+  }
+
+  spec whole = text
+  char = try text.next_back()
+  proof utf8_chars_cut(whole, text.size)
+  prove utf8_chars(whole.bytes[text.size..]) == [Int(char)]
+  proof chars_of_joined(text, whole[text.size..], whole)
+  prove chars_of(whole[text.size..]) == [char]
+  char
+}
+
+// Splits text before the longest suffix whose characters all pass a test. `unicode` has this too,
+// but claims nothing about its result.
+fn split_suffix_where(text: Str, passes: pure fn(Char) -> Bool) -> (Str, Str) {
+  claim terminates
+  claim text == result.0 + result.1
+  claim chars_of(text) == chars_of(result.0) + chars_of(result.1)
+  claim chars_of(result.0).size == suffix_start(chars_of(text), passes)
+
+  var before = text
+  loop {
+    invariant text.starts_with(before) and text.is_boundary(before.size)
+    invariant suffix_start(chars_of(before), passes) == suffix_start(chars_of(text), passes)
+    decreases before.size
+
+    var rest = before
+    char = pop_char(edit rest) else break
+    if not passes(char) { break }
+    before = rest
+  }
+
+  proof chars_of_joined(before, text[before.size..], text)
+  (before, text[before.size..])
+}
