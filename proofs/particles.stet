@@ -1,0 +1,89 @@
+// Proves what a reader of the finished text relies on: that a particle is never guessed, and that
+// marks and asides don't change it.
+
+part of hangul
+
+// With no Hangul and no digit to go by, both forms are shown, whatever marks the word has.
+pub proof fn foreign_word_gets_both_forms(word: Str, particle: Particle) {
+  require every char in chars_of(word) { not is_block_or_letter(char) and char is not '0'..='9' }
+  claim attach(word, particle) == word + particle.both
+
+  foreign_text_has_no_sound(chars_of(word))
+}
+
+proof fn foreign_text_has_no_sound(text: [Char]) {
+  require every char in text { not is_block_or_letter(char) and char is not '0'..='9' }
+  claim sound_of(text) is none
+  decreases text.size
+
+  if not text.is_empty() {
+    spec before = text[..text.size - 1]
+    foreign_text_has_no_sound(before)
+    if before.find_last_where(char => char is '(' | ')') is some(at) {
+      foreign_text_has_no_sound(before[..at])
+    }
+  }
+}
+
+// A symbol or a foreign letter may be said aloud, so the Hangul before it settles nothing.
+pub proof fn other_last_character_gets_both_forms(word: Str, last: Char, particle: Particle) {
+  require chars_of(word).last() == last
+  require not is_block_or_letter(last) and last is not '0'..='9' | ')'
+  require not is_closing_mark(last) and not is_invisible(last)
+
+  claim attach(word, particle) == word + particle.both
+}
+
+// A point is left out, since it may end a date.
+pub proof fn closing_mark_keeps_the_particle(
+  marked: Str,
+  word: Str,
+  mark: Char,
+  particle: Particle,
+) {
+  require chars_of(marked) == chars_of(word) + [mark]
+  require (is_closing_mark(mark) and mark != '.') or is_invisible(mark)
+
+  claim particle.after(marked) == particle.after(word)
+}
+
+pub proof fn aside_keeps_the_particle(whole: Str, word: Str, aside: Str, particle: Particle) {
+  require chars_of(whole) == chars_of(word) + ['('] + chars_of(aside) + [')']
+  require not chars_of(word).is_empty()
+  require every char in chars_of(aside) { char is not '(' | ')' }
+
+  claim particle.after(whole) == particle.after(word)
+
+  spec before = chars_of(word) + ['('] + chars_of(aside)
+  prove before[chars_of(word).size] == '('
+  prove before.find_last_where(char => char is '(' | ')') == chars_of(word).size
+}
+
+// Digits that touch a symbol or a foreign letter, as in €5 or GPT-4, get both forms. A sign or an
+// invisible mark between them makes no difference.
+pub proof fn joined_digits_get_both_forms(
+  word: Str,
+  before: [Char],
+  symbol: Char,
+  gap: [Char],
+  digits: [Char],
+  particle: Particle,
+) {
+  require chars_of(word) == before + [symbol] + gap + digits
+  require not is_block_or_letter(symbol) and not symbol.is_space() and not is_opening_mark(symbol)
+  require symbol is not '0'..='9' | ',' | '.' | '+' | '-' | '#' and not is_invisible(symbol)
+  require every char in gap { char is '+' | '-' | '#' or is_invisible(char) }
+  require not digits.is_empty() and every char in digits { char is '0'..='9' }
+
+  claim attach(word, particle) == word + particle.both
+
+  spec lead = before + [symbol] + gap
+  prove lead[before.size] == symbol
+  prove lead.find_last_where(char => not (char is '+' | '-' | '#' or is_invisible(char)))
+    == before.size
+  prove is_joined(lead)
+  prove lead[lead.size - 1] is not '0'..='9' | ',' | '.'
+  prove chars_of(word)[lead.size - 1] == lead[lead.size - 1]
+  prove chars_of(word).find_last_where(char => char is not '0'..='9' | ',' | '.') == lead.size - 1
+  prove number_sound(chars_of(word)) is none
+}
