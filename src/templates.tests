@@ -64,7 +64,96 @@ test "a value has to be given exactly once" {
   expect template.fill([("a", "하나"), ("b", "둘"), ("a", "셋")]) fails :repeated("a")
 }
 
+test "a value is found by its whole name, exactly" {
+  other = (each("name2", "nam", "my name", "Name", " name", ""), "남")
+  expect fill(`{name}`, [other]) fails :missing("name")
+  expect fill(`{name}`, [other, ("name", "나"), other]) == "나"
+}
+
+test "spaces, marks and decomposed letters in a value are kept" {
+  value = each(" 책 ", "\n", "ㄱㅏ", "\u{1100}\u{1161}", "\u{2068}Tom\u{2069}", "\u{0}")
+  expect fill(` {a} `, [("a", value)]) == " {value} "
+}
+
+test "a mistake in a template is reported before a missing value" {
+  expect fill(`{a} {`, []) fails :unclosed_brace(4)
+}
+
 test "an error says what's wrong" {
   expect "{TemplateError.unclosed_brace(3)}" == `the { at byte 3 isn't closed`
   expect "{ValueError.missing("name")}" == "no value is given for name"
+  expect "{TemplateError.unopened_brace(3)}" == "the } at byte 3 closes nothing"
+  expect "{TemplateError.empty_braces(3)}" == "the braces at byte 3 are empty"
+  expect "{TemplateError.unknown_particle("은/가")}" == "은/가 isn't a known pair of particle forms"
+  expect "{ValueError.repeated("name")}" == "more than one value is given for name"
+}
+
+// A plain model, which reads a character at a time. It knows the particles 이/가 and 이/, and that
+// "a" has a value, "aa" has two, and no other name has any.
+const model_values: List<(Str, Str)> = [("aa", "하나"), ("a", "책"), ("aa", "둘")]
+
+type Outcome = message(Text) | bad_template(TemplateError) | bad_values(ValueError)
+
+fn model_fill(template: Str) -> Outcome {
+  var message = "", rest = template, first_problem: ValueError? = none
+  loop {
+    at = template.size - rest.size
+    char = rest.next_char() else break
+    if char is not '{' | '}' or rest.starts_with("{char}") {
+      message.push_char(char)
+      if char is '{' | '}' { _ = rest.next_char() }
+      continue
+    }
+
+    if char == '}' { return :bad_template(:unopened_brace(at)) }
+    (inside, after) = rest.cut('}')
+    if after is none or inside.has('{') { return :bad_template(:unclosed_brace(at)) }
+    rest = after else ""
+    field = inside.trim()
+    match field.split('/').map(form => form.trim()).join("/") {
+      "" => return :bad_template(:empty_braces(at))
+      "이/가" | "가/이" => message = attach(message, :i_ga)
+      "이/" | "/이" => message = attach(message, :i)
+      "a" => message.add("책")
+      "aa" => first_problem = first_problem else ValueError.repeated(field)
+      _ if field.has('/') => return :bad_template(:unknown_particle(field))
+      else => first_problem = first_problem else ValueError.missing(field)
+    }
+  }
+
+  if first_problem is some(problem) { :bad_values(problem) } else { :message(message) }
+}
+
+fn outcome(template: Str) -> Outcome {
+  Outcome.message(fill(template, model_values)) catch e {
+    match e {
+      TemplateError(problem) => :bad_template(problem)
+      ValueError(problem) => :bad_values(problem)
+    }
+  }
+}
+
+const symbols: List<Text> = [`{`, `}`, "/", " ", "a", "이", "가"]
+
+test "every template of up to six characters matches the model" {
+  for size in 0..=6 {
+    for number in 0..symbols.size.pow(size) {
+      var template = ""
+      for place in 0..size {
+        template.add(symbols[number / symbols.size.pow(place) % symbols.size])
+      }
+
+      expect (template, outcome(template)) == (template, model_fill(template))
+    }
+  }
+}
+
+const fields: List<Text> = [`{a}`, `{aa}`, `{b}`, `{이/가}`, `{ /이}`, `{{`, `}}`, "(", ")", "3"]
+
+type Choices = List<u8> where it.size <= 16
+
+test "a longer template matches the model" (choices: Choices) {
+  all = fields + symbols
+  template = choices.map(choice => all[Int(choice) % all.size]).join("")
+  expect outcome(template) == model_fill(template)
 }
