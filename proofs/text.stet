@@ -43,3 +43,10 @@ proof fn ascii_is_its_bytes(text: Str) {
     ascii_is_its_bytes(text[1..])
   }
 }
+
+// The same as `chars_of`, for bytes that a proof has put together.
+spec fn decoded(bytes: [u8]) -> [Char] {
+  utf8_chars(bytes).map(code => Char.of(u32.of(code) else 0) else '\u{0}')
+}
+
+proof fn text_decodes(text: Str) { claim decoded(text) == chars_of(text) }

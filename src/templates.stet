@@ -98,8 +98,21 @@ fn Particle.with_forms(first: Str, second: Str) -> Particle? {
 // Returns the finished message. Values are copied as they are, even if they hold braces, and those
 // that the template doesn't name are ignored.
 pub fn Template.fill(self, values: [(Str, Str)]) -> Text fails ValueError {
+  claim succeeds == has_its_values(parts_in(@pieces), values)
+  claim if succeeds { result == message_of(parts_in(@pieces), values) }
+
   var message = ""
-  for piece in @pieces {
+  for at, piece in @pieces {
+    invariant has_its_values(parts_in(@pieces[..at]), values)
+    invariant message == message_of(parts_in(@pieces[..at]), values)
+
+    proof text_decodes(message)
+    prove parts_in(@pieces[..at + 1]) == parts_in(@pieces[..at]) + piece.parts()
+    prove parts_in(@pieces) == parts_in(@pieces[..at]) + piece.parts() + parts_in(@pieces[at + 1..])
+    if piece is :literal(text) {
+      proof literal_is_copied(parts_in(@pieces[..at]), text, values)
+    }
+
     match piece {
       :literal(text) => message.add(text)
       :value(name) => message.add(value_named(name, values))
@@ -111,6 +124,13 @@ pub fn Template.fill(self, values: [(Str, Str)]) -> Text fails ValueError {
 }
 
 fn value_named(name: Str, values: [(Str, Str)]) -> Str fails ValueError {
+  claim succeeds == (times_given(name, values) == 1)
+  claim if succeeds {
+    every value in values {
+      if value.0 == name { result == value.1 }
+    }
+  }
+
   at = values.find_where(value => value.0 == name) else fail :missing(name)
   if values[at + 1..].any(value => value.0 == name) { fail :repeated(name) }
   values[at].1
