@@ -5,6 +5,34 @@ part of hangul
 // One byte of a template's own text, or one pair of braces.
 spec type Part = byte(u8) | value([u8]) | particle(Particle)
 
+// Returns none if the template is faulty.
+spec fn parts_of(template: [u8]) -> [Part]? {
+  decreases template.size
+
+  first = template.first() else return []
+  if not is_brace(first) { return [Part.byte(first)] + try parts_of(template[1..]) }
+  if template.get(1) == first { return [Part.byte(first)] + try parts_of(template[2..]) }
+
+  end = 1 + try template[1..].find_where(is_brace)
+  if first != '{' or template[end] != '}' { return none }
+  [try part_between_braces(template[1..end].trim())] + try parts_of(template[end + 1..])
+}
+
+spec fn is_brace(byte: u8) -> Bool { byte is '{' | '}' }
+
+spec fn part_between_braces(field: [u8]) -> Part? {
+  if field.size == 0 { return none }
+  (first, some(second)) = field.cut('/') else return :value(field)
+  :particle(
+    try Particle.all.first_where(particle => particle.has_forms(first.trim(), second.trim()))
+  )
+}
+
+spec fn Particle.has_forms(self, first: [u8], second: [u8]) -> Bool {
+  (first == @after_consonant and second == @after_vowel)
+    or (first == @after_vowel and second == @after_consonant)
+}
+
 spec fn Piece.parts(self) -> [Part] {
   match self {
     :literal(text) => text.bytes.map(byte => Part.byte(byte))
@@ -45,3 +73,15 @@ proof fn literal_is_copied(parts: [Part], bytes: [u8], values: [(Str, Str)]) {
 
   if not bytes.is_empty() { literal_is_copied(parts, bytes[..bytes.size - 1], values) }
 }
+
+proof fn literal_is_read(template: [u8], end: Int) {
+  require 0 <= end <= template.size
+  require every at in 0..end { not is_brace(template[at]) }
+  claim parts_of(template)
+    == joined(template[..end].map(byte => Part.byte(byte)), parts_of(template[end..]))
+  decreases end
+
+  if end > 0 { literal_is_read(template[1..], end - 1) }
+}
+
+spec fn joined(first: [Part], rest: [Part]?) -> [Part]? { first + try rest }

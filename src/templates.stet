@@ -42,15 +42,24 @@ ValueError is Shown {
 
 // Reads a template and fills it in, in one call. Each of the values is a name and its text.
 pub fn fill(template: Str, values: [(Str, Str)]) -> Text fails TemplateError | ValueError {
+  claim if parts_of(template) is some(parts) and has_its_values(parts, values) {
+    succeeds and result == message_of(parts, values)
+  } else {
+    fails
+  }
+
   Template.parse(template).fill(values)
 }
 
 // Reads a template, so that its mistakes can be found before there's a message to show.
 pub fn Template.parse(text: Str) -> Template fails TemplateError {
   claim terminates
+  claim if succeeds { parts_of(text) == parts_in(result.pieces) } else { parts_of(text) is none }
 
   var pieces = List<Piece>(), rest = text
   while not rest.is_empty() {
+    invariant parts_of(text) == joined(parts_in(pieces), parts_of(rest))
+
     (piece, after) = first_piece(rest, text.size - rest.size)
     pieces.push(piece)
     rest = after
@@ -63,12 +72,20 @@ const braces = ascii_set("\{}")
 
 // Returns the piece that starts the text, and what follows it. `at` is only for errors.
 fn first_piece(text: Str, at: Size) -> (Piece, Str) fails TemplateError {
+  proved require not text.is_empty()
+  claim if succeeds {
+    result.1.size < text.size and parts_of(text) == joined(result.0.parts(), parts_of(result.1))
+  } else {
+    parts_of(text) is none
+  }
+
   if text.strip_prefix(`{{`) is some(rest) { return (:literal(`{`), rest) }
   if text.strip_prefix(`}}`) is some(rest) { return (:literal(`}`), rest) }
   if text.starts_with(`}`) { fail :unopened_brace(at) }
 
   opened = text.strip_prefix(`{`) else {
     (literal, rest) = split_at_brace(text)
+    proof literal_is_read(text, literal.size)
     return (:literal(literal), rest)
   }
 
@@ -78,17 +95,28 @@ fn first_piece(text: Str, at: Size) -> (Piece, Str) fails TemplateError {
 }
 
 fn split_at_brace(text: Str) -> (Str, Str) {
+  claim text == result.0 + result.1
+  claim result.0.size == (text.bytes.find_where(is_brace) else text.size)
+
   end = text.find_in(braces) else text.size
   (text[..end], text[end..])
 }
 
 fn field_piece(field: Str, at: Size) -> Piece fails TemplateError {
+  claim if part_between_braces(field) is some(part) {
+    succeeds and result.parts() == [part]
+  } else {
+    fails
+  }
+
   if field.is_empty() { fail :empty_braces(at) }
   (first, some(second)) = field.cut('/') else return :value(field)
   :particle(Particle.with_forms(first.trim(), second.trim()) else fail :unknown_particle(field))
 }
 
 fn Particle.with_forms(first: Str, second: Str) -> Particle? {
+  claim result == Particle.all.first_where(particle => particle.has_forms(first, second))
+
   try Particle.all.first_where(particle => {
     forms = (particle.after_consonant, particle.after_vowel)
     forms == (first, second) or forms == (second, first)
