@@ -1,0 +1,133 @@
+// Proves what a template's author relies on, by what each thing that's added to a template adds to
+// its message.
+
+part of hangul
+
+// A value appears exactly as it was given, whatever it holds and whatever the other names are.
+pub proof fn value_appears_as_given(
+  longer: Str,
+  template: Str,
+  values: [(Str, Str)],
+  name: Str,
+  value: Str,
+) {
+  require longer == template + `{` + name + `}`
+  require name.size > 0
+    and name == name.trim()
+    and every byte in name.bytes { byte is not '{' | '}' | '/' }
+  require values.has((name, value)) and times_given(name, values) == 1
+
+  claim if fill(template, values) returns message { fill(longer, values) == message + value }
+
+  field_is_read(name)
+  parts_are_joined(template, `{`.bytes + name + `}`)
+  prove part_between_braces(name.bytes.trim()) == Part.value(name.bytes)
+}
+
+// A particle in a template, with its forms in either order, is the one that `attach` would add.
+pub proof fn particle_is_as_attached(
+  longer: Str,
+  template: Str,
+  values: [(Str, Str)],
+  particle: Particle,
+  first: Str,
+  second: Str,
+) {
+  require longer == template + `{` + first + "/" + second + `}`
+  require particle.has_forms(first, second)
+
+  claim if fill(template, values) returns message {
+    fill(longer, values) == attach(message, particle)
+  }
+
+  spec field = first.bytes + "/" + second
+  forms_are_read(particle, first, second)
+  field_is_read(field)
+  parts_are_joined(template, `{`.bytes + field + `}`)
+  if fill(template, values) returns message { text_decodes(message) }
+}
+
+pub proof fn plain_text_is_copied(longer: Str, template: Str, values: [(Str, Str)], text: Str) {
+  require longer == template + text
+  require every byte in text.bytes { byte is not '{' | '}' }
+
+  claim if fill(template, values) returns message { fill(longer, values) == message + text }
+
+  literal_is_read(text, text.size)
+  parts_are_joined(template, text)
+  if parts_of(template) is some(parts) { literal_is_copied(parts, text, values) }
+}
+
+// Nothing later in a template changes what has been written.
+pub proof fn message_only_grows(longer: Str, template: Str, values: [(Str, Str)], more: Str) {
+  require longer == template + more
+
+  claim if fill(template, values) returns start and fill(longer, values) returns message {
+    message.starts_with(start)
+  }
+
+  parts_are_joined(template, more)
+  if parts_of(template) is some(parts) and parts_of(more) is some(added) {
+    parts_only_add(parts, added, values)
+  }
+}
+
+// A sound start doesn't save a template whose rest would be refused.
+pub proof fn nothing_is_half_filled(longer: Str, template: Str, values: [(Str, Str)], more: Str) {
+  require longer == template + more
+
+  claim if fill(template, values) succeeds and fill(more, values) fails {
+    fill(longer, values) fails
+  }
+
+  parts_are_joined(template, more)
+}
+
+proof fn parts_are_joined(template: [u8], more: [u8]) {
+  claim if parts_of(template) is some(parts) {
+    parts_of(template + more) == joined(parts, parts_of(more))
+  }
+
+  decreases template.size
+
+  if template.first() is some(first) {
+    if not is_brace(first) {
+      parts_are_joined(template[1..], more)
+      prove (template + more)[1..] == template[1..] + more
+    } else if template.get(1) == first {
+      parts_are_joined(template[2..], more)
+      prove (template + more)[2..] == template[2..] + more
+    } else if template[1..].find_where(is_brace) is some(size) {
+      parts_are_joined(template[size + 2..], more)
+      prove (template + more)[1..].find_where(is_brace) == size
+      prove (template + more)[1..size + 1] == template[1..size + 1]
+      prove (template + more)[size + 2..] == template[size + 2..] + more
+    }
+  }
+}
+
+proof fn field_is_read(field: [u8]) {
+  require field.size > 0 and every byte in field { not is_brace(byte) }
+  claim if part_between_braces(field.trim()) is some(part) {
+    parts_of(`{`.bytes + field + `}`) == [part]
+  }
+
+  spec template = `{`.bytes + field + `}`
+  prove template[1..].find_where(is_brace) == field.size
+  prove template[1..field.size + 1] == field
+}
+
+proof fn forms_are_read(particle: Particle, first: [u8], second: [u8]) {
+  spec field = first + "/" + second
+
+  require particle.has_forms(first, second)
+
+  claim every byte in field { not is_brace(byte) } by { cases particle }
+  claim part_between_braces(field.trim()) == Part.particle(particle) by { cases particle }
+}
+
+proof fn parts_only_add(parts: [Part], added: [Part], values: [(Str, Str)]) {
+  claim message_of(parts, values).is_prefix_of(message_of(parts + added, values))
+
+  if not added.is_empty() { parts_only_add(parts, added[..added.size - 1], values) }
+}
