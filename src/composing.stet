@@ -9,6 +9,7 @@ part of hangul
 // A block or a compound letter in the input counts as the keys that type it. So you can add a key
 // to an earlier result: "값ㅣ" becomes "갑시".
 pub fn compose(letters: Str) -> Text {
+  claim terminates
   claim chars_of(result) == typed(keys_for(chars_of(letters))).map(block => block.char())
 
   keys = keys_of(letters)

@@ -7,6 +7,7 @@ part of hangul
 //
 // A half-typed word's letters are the start of the whole word's, which suits searching as you type.
 pub fn decompose(text: Str) -> Text {
+  claim terminates
   claim chars_of(result) == keys_for(chars_of(text)).map(key => key.char())
 
   text_of(keys_of(text).map(key => key.char()))

@@ -6,6 +6,7 @@ part of hangul
 // Other characters are kept, except that a lone compound such as ㅄ is split, since some keyboards
 // join the ㅂㅅ of a query that way.
 pub fn initials(text: Str) -> Text {
+  claim terminates
   claim chars_of(result) == chars_of(text).flat_map(initials_of)
 
   // In everyday text, the key has one character for each of the text's.

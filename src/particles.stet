@@ -51,6 +51,7 @@ pub fn Particle.after(self, word: Str) -> Str {
 
 // Returns the word followed by its particle, as in "사과를", "책을" or "Tom을(를)".
 pub fn attach(word: Str, particle: Particle) -> Text {
+  claim terminates
   claim result == word + particle.after(word)
 
   "{word}{particle.after(word)}"

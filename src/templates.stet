@@ -42,6 +42,7 @@ ValueError is Shown {
 
 // Reads a template and fills it in, in one call. Each of the values is a name and its text.
 pub fn fill(template: Str, values: [(Str, Str)]) -> Text fails TemplateError | ValueError {
+  claim terminates
   claim if parts_of(template) is some(parts) and has_its_values(parts, values) {
     succeeds and result == message_of(parts, values)
   } else {
@@ -126,6 +127,7 @@ fn Particle.with_forms(first: Str, second: Str) -> Particle? {
 // Returns the finished message. Values are copied as they are, even if they hold braces, and those
 // that the template doesn't name are ignored.
 pub fn Template.fill(self, values: [(Str, Str)]) -> Text fails ValueError {
+  claim terminates
   claim succeeds == has_its_values(parts_in(@pieces), values)
   claim if succeeds { result == message_of(parts_in(@pieces), values) }
 
