@@ -1,4 +1,5 @@
 import unicode
+import ./characters { chars_where }
 
 expect compose("") == ""
 expect compose("ㅇㅏㄴㄴㅕㅇㅎㅏㅅㅔㅇㅛ") == "안녕하세요"
@@ -135,6 +136,14 @@ test "any two keys match the model, from each kind of block" {
     for second in keyboard {
       keys = "{start}{first}{second}"
       expect compose(keys) == model_compose(keys)
+    }
+  }
+}
+
+test "any key matches the model, after each lone letter and each vowel and final" {
+  for block in chars_where(char => char is 'ㄱ'..='ㅣ' | '가'..='깋').chars {
+    for key in keyboard {
+      expect compose("{block}{key}") == model_compose(decompose("{block}{key}"))
     }
   }
 }
