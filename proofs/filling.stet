@@ -93,15 +93,11 @@ proof fn parts_are_joined(template: [u8], more: [u8]) {
   if template.first() is some(first) {
     if not is_brace(first) {
       parts_are_joined(template[1..], more)
-      prove (template + more)[1..] == template[1..] + more
     } else if template.get(1) == first {
       parts_are_joined(template[2..], more)
-      prove (template + more)[2..] == template[2..] + more
     } else if template[1..].find_where(is_brace) is some(size) {
       parts_are_joined(template[size + 2..], more)
       prove (template + more)[1..].find_where(is_brace) == size
-      prove (template + more)[1..size + 1] == template[1..size + 1]
-      prove (template + more)[size + 2..] == template[size + 2..] + more
     }
   }
 }
@@ -111,10 +107,6 @@ proof fn field_is_read(field: [u8]) {
   claim if part_between_braces(field.trim()) is some(part) {
     parts_of(`{`.bytes + field + `}`) == [part]
   }
-
-  spec template = `{`.bytes + field + `}`
-  prove template[1..].find_where(is_brace) == field.size
-  prove template[1..field.size + 1] == field
 }
 
 proof fn forms_are_read(particle: Particle, first: [u8], second: [u8]) {

@@ -53,10 +53,6 @@ pub proof fn aside_keeps_the_particle(whole: Str, word: Str, aside: Str, particl
   require every char in chars_of(aside) { char is not '(' | ')' }
 
   claim particle.after(whole) == particle.after(word)
-
-  spec before = chars_of(word) + ['('] + chars_of(aside)
-  prove before[chars_of(word).size] == '('
-  prove before.find_last_where(char => char is '(' | ')') == chars_of(word).size
 }
 
 // Digits that touch a symbol or a foreign letter, as in €5 or GPT-4, get both forms. A sign or an
@@ -76,14 +72,4 @@ pub proof fn joined_digits_get_both_forms(
   require not digits.is_empty() and every char in digits { char is '0'..='9' }
 
   claim attach(word, particle) == word + particle.both
-
-  spec lead = before + [symbol] + gap
-  prove lead[before.size] == symbol
-  prove lead.find_last_where(char => not (char is '+' | '-' | '#' or is_invisible(char)))
-    == before.size
-  prove is_joined(lead)
-  prove lead[lead.size - 1] is not '0'..='9' | ',' | '.'
-  prove chars_of(word)[lead.size - 1] == lead[lead.size - 1]
-  prove chars_of(word).find_last_where(char => char is not '0'..='9' | ',' | '.') == lead.size - 1
-  prove number_sound(chars_of(word)) is none
 }

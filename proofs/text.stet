@@ -15,15 +15,11 @@ proof fn same_text(a: Str, b: Str) {
 proof fn chars_of_joined(first: Str, second: Str, whole: Str) {
   require whole == first + second
   claim chars_of(whole) == chars_of(first) + chars_of(second)
-
-  utf8_chars_join(first, second)
 }
 
 proof fn chars_of_prefix(start: Str, whole: Str) {
   require whole.starts_with(start)
   claim chars_of(start).is_prefix_of(chars_of(whole))
-
-  utf8_chars_join(start, whole.bytes[start.size..])
 }
 
 // Where the longest suffix begins whose characters all pass a test.
@@ -36,12 +32,7 @@ proof fn ascii_is_its_bytes(text: Str) {
   claim chars_of(text) == text.bytes.map(byte => Char(byte))
   decreases text.size
 
-  if text.size > 0 {
-    utf8_rest(text)
-    prove text[0] < 128 by { prove Int(chars_of(text)[0]) == utf8_point(text, 0) }
-    prove chars_of(text) == [Char(text[0])] + chars_of(text[1..])
-    ascii_is_its_bytes(text[1..])
-  }
+  if text.size > 0 { ascii_is_its_bytes(text[1..]) }
 }
 
 // The same as `chars_of`, for bytes that a proof has put together.

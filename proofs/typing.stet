@@ -115,6 +115,8 @@ proof fn typing_a_syllable(keys: [Keystroke], syllable: Syllable) {
   spec first = halves(syllable.vowel)?.0 else syllable.vowel
   spec opened = keys + [Keystroke.consonant(syllable.initial)]
   typing_an_opening(typed(keys), syllable.initial, first)
+
+  // A compound vowel takes a second key.
   typing_a_vowel(opened, typed(keys), syllable.initial, syllable.vowel)
   typing_a_final(opened + vowel_keys(syllable.vowel), typed(keys), syllable)
 }
@@ -216,8 +218,6 @@ pub proof fn typing_can_be_resumed(first: Str, more: Str, resumed: Str, whole: S
   claim compose(resumed) == compose(whole)
 
   composing_keeps_keys(first)
-  chars_of_joined(compose(first), more, resumed)
-  chars_of_joined(first, more, whole)
   same_text(compose(resumed), compose(whole))
 }
 
@@ -272,8 +272,5 @@ proof fn typing_starts_afresh(before: [Keystroke], char: Char, after: [Keystroke
   claim typed(before + [Keystroke.other(char)] + after)
     == typed(before) + [Block.other(char)] + typed(after)
 
-  if after.last() is some(key) {
-    typing_starts_afresh(before, char, after[..after.size - 1])
-    typed_one_more(before + [Keystroke.other(char)] + after[..after.size - 1], key)
-  }
+  if after.last() is some(key) { typing_starts_afresh(before, char, after[..after.size - 1]) }
 }

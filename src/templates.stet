@@ -133,12 +133,10 @@ pub fn Template.fill(self, values: [(Str, Str)]) -> Text fails ValueError {
 
   var message = ""
   for at, piece in @pieces {
-    invariant has_its_values(parts_in(@pieces[..at]), values)
+    // The message so far is what the pieces so far stand for.
     invariant message == message_of(parts_in(@pieces[..at]), values)
 
     proof text_decodes(message)
-    prove parts_in(@pieces[..at + 1]) == parts_in(@pieces[..at]) + piece.parts()
-    prove parts_in(@pieces) == parts_in(@pieces[..at]) + piece.parts() + parts_in(@pieces[at + 1..])
     if piece is :literal(text) {
       proof literal_is_copied(parts_in(@pieces[..at]), text, values)
     }

@@ -21,10 +21,7 @@ fn pop_char(edit text: Str) -> Char? {
 
   spec whole = text
   char = try text.next_back()
-  proof utf8_chars_cut(whole, text.size)
-  prove utf8_chars(whole.bytes[text.size..]) == [Int(char)]
   proof chars_of_joined(text, whole[text.size..], whole)
-  prove chars_of(whole[text.size..]) == [char]
   char
 }
 
@@ -39,8 +36,10 @@ fn split_suffix_where(text: Str, passes: pure fn(Char) -> Bool) -> (Str, Str) {
   var before = text
   loop {
     invariant text.starts_with(before) and text.is_boundary(before.size)
-    invariant suffix_start(chars_of(before), passes) == suffix_start(chars_of(text), passes)
     decreases before.size
+
+    // Only characters that pass have been dropped, so the suffix still starts at the same place.
+    invariant suffix_start(chars_of(before), passes) == suffix_start(chars_of(text), passes)
 
     var rest = before
     char = pop_char(edit rest) else break
@@ -48,6 +47,5 @@ fn split_suffix_where(text: Str, passes: pure fn(Char) -> Bool) -> (Str, Str) {
     before = rest
   }
 
-  proof chars_of_joined(before, text[before.size..], text)
   (before, text[before.size..])
 }
