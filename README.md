@@ -55,21 +55,48 @@ of 이다 with the bare `{이/}`, as in `{이/}지만`.
 | Anything else | unknown, so both forms are shown | Tom을(를), MP3(으)로 |
 
 ## What's proved
+Letters and blocks:
 - Every modern syllable decomposes and recomposes to itself. So does any text, unless it has loose
   letters (such as ㅋ, or NFD text), which may join a block.
 - A vowel after a final consonant takes it into a new block, or just the second half of a compound,
   and leaves the blocks before it as they were.
 - Composing never loses, adds or reorders a letter: its result decomposes just as its input does.
-- In text with no loose letters, `initials` replaces each block with its opening consonant, and
-  changes nothing else.
-- `attach` gives a word that ends with a block the form for that block's final, and gives both forms
-  to an empty word or one that ends with a letter from A to Z.
-- No call panics or loops forever.
+- Adding keys to an earlier result and composing again is the same as typing it all.
+- Wherever the typing of a word stops, the keys of what's shown are the start of the word's keys.
+- `compose` and `decompose` keep each character that isn't modern Hangul, and no block spans one.
+- In any text, `initials` replaces each block with its opening consonant, and drops every vowel and
+  final of decomposed text, modern or old. A loose consonant gives its keys, and nothing else
+  changes.
+
+Particles:
+- For any text, `ending` follows the table above, with the marks and the rules for numbers and
+  parentheses that NOTES.md gives. `attach` adds the form for that sound, or both if it's unknown.
+- So a word gets both forms if it has no Hangul and no digit, if it ends with a foreign letter or a
+  symbol such as + or °, or if its last digits touch one, as in €5 or GPT-4.
+- A closing quote, an invisible character or an aside that touches a word leaves its particle as it
+  was.
+
+Templates:
+- `fill` succeeds just when the template is well formed and each value that it names is given
+  exactly once. Otherwise it fails, and there's no message. The same holds for `Template.parse`
+  followed by its `fill`.
+- The message is the template's own text, with each value exactly as it was given under that very
+  name, and each particle as `attach` would add it to what's been written so far.
+
+No call panics or loops forever.
+
+The proofs of endings and templates compare the code with separate descriptions, in
+proofs/sounds.stet and proofs/messages.stet. They can't show that those are good Korean. They take
+which characters are spaces, and which are invisible, from Stet's Unicode data.
 
 ## What's only tested
 - The tables that the proofs rely on: which letter is which, what each compound is made of, and how
   each particle is spelled. They're compared with Unicode's data or with real words.
-- The rest of typing, which is compared with a plain model.
-- NFD text, and the initials of loose letters.
-- The endings of lone letters, numbers, quotes and asides.
-- Templates, including that values appear as they were given.
+- The rest of typing, such as that two lone vowels join, which is compared with a plain model.
+- That decomposed (NFD) text has the same keys, initials and ending as its blocks, which is tried
+  for every syllable.
+- That a number's last word is the one that ends its full reading, which is tried for 1 to 99
+  followed by zeros, up to 24 digits.
+- Which error a refused template gives, and its position. They're compared with a plain model.
+
+How long a call takes is neither proved nor tested.

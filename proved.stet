@@ -1,5 +1,5 @@
 // This file is only here for its proof, and the package's users can't import it. The laws about
-// whole texts are in proofs/typing.stet, since they need the package's private names.
+// whole texts are in proofs/, since they need the package's private names.
 import ./hangul { Syllable }
 
 // No two blocks share a character, so building one and taking it apart gives the same letters.
