@@ -29,6 +29,8 @@ SPEC.md is silent on these, so each is a decision that the owner may want to cha
   ㅂㅅ. Two lone vowels do join, so ㅗㅏ is ㅘ.
 - Old Hangul isn't assembled. Its obsolete letters pass through, and the modern ones beside them
   count as loose letters. `initials` drops the vowel and final of an old block, as of a modern one.
+- A word that ends with an obsolete letter, or with the initial of an unfinished NFD block, has an
+  unknown sound.
 - Half-width and circled Hangul count as other characters.
 - A compound final takes 으로, even where it's said as ㄹ (여덟으로).
 - A word is never rewritten to suit its particle, so 나 with 이/가 is 나가 and not 내가.

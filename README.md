@@ -72,9 +72,9 @@ Particles:
 - For any text, `ending` follows the table above, with the marks and the rules for numbers and
   parentheses that NOTES.md gives. `attach` adds the form for that sound, or both if it's unknown.
 - So a word gets both forms if it has no Hangul and no digit, if it ends with a foreign letter or a
-  symbol such as + or °, or if its last digits touch one, as in €5 or GPT-4.
-- A closing quote, an invisible character or an aside that touches a word leaves its particle as it
-  was.
+  symbol such as + or °, or if its last digits are joined to other writing, as in €5 or GPT-4.
+- A word keeps its particle after a closing quote, an invisible character, or an aside that touches
+  it and holds no more parentheses.
 
 Templates:
 - `fill` succeeds just when the template is well formed and each value that it names is given
