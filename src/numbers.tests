@@ -105,3 +105,9 @@ test "a number ends as its spelling does" {
     }
   }
 }
+
+// These end with 인치 or 피트, though their digits end with a consonant.
+test "a mark for inches or feet isn't taken for a closing quote" {
+  expect attach("모니터 27\"", :eul_reul) == "모니터 27\"을(를)"
+  expect ending(each("5'3\"", "5' 3\"", "6'", "27”", "27''")) is none
+}
