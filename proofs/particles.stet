@@ -47,6 +47,21 @@ pub proof fn closing_mark_keeps_the_particle(
   claim particle.after(marked) == particle.after(word)
 }
 
+// A mark after a digit can't be closing a quotation if none was opened, so it may be said aloud.
+pub proof fn unit_mark_gets_both_forms(
+  word: Str,
+  before: [Char],
+  digit: Char,
+  mark: Char,
+  particle: Particle,
+) {
+  require chars_of(word) == before + [digit, mark]
+  require digit is '0'..='9' and mark is '"' | '\'' | '’' | '”'
+  require every char in before { char is not '"' | '\'' | '‘' | '“' }
+
+  claim attach(word, particle) == word + particle.both
+}
+
 pub proof fn aside_keeps_the_particle(whole: Str, word: Str, aside: Str, particle: Particle) {
   require chars_of(whole) == chars_of(word) + ['('] + chars_of(aside) + [')']
   require not chars_of(word).is_empty()
