@@ -6,7 +6,7 @@ SPEC.md is silent on these, so each is a decision that the owner may want to cha
 - **Which ending sounds are unknown?** Hangul is known, and so is a plain number, which is read the
   Sino-Korean way (3 is 삼). Everything else is unknown, including English words and Chinese
   characters, since their spelling doesn't settle how they're said.
-- **Is a number plain if a quote or a space parts it from other writing?** Yes, so a[3], 5'3" and
+- **Is a number plain if a quote or a space parts it from other writing?** Yes, so a[3], 5'3 and
   $ 3 are read as 삼, and 1 000 as its last group. Some of these are said another way.
 - **What is a letter?** A key of the standard two-set keyboard. So ㅘ and ㅄ are two letters each,
   while ㄲ and ㅐ are one.
@@ -41,6 +41,8 @@ SPEC.md is silent on these, so each is a decision that the owner may want to cha
 - Parentheses after a space, or inside other parentheses, leave the sound unknown. Those around the
   whole text are read as quotes, and so are square and angle brackets anywhere.
 - The closing marks that are read past are `"` `'` `` ` `` ’ ” » 」 』 〉 》 】 `]` `>` and `.` `!` `?` … `~`.
+- A number is unknown before a `"` `'` ’ or ” that closes no quotation, since 27" and 6' end with a
+  unit. A straight quote only opens a quotation at the start of a word, so 답:"3" is unknown too.
 - A plain number starts the text, or follows a space, Hangul or one of `"` `'` `` ` `` ‘ “ « 「 『 〈 《
   【 `[` `<` `(`. It may have the signs `+`, `-` and `#` before it, and its commas are ignored. A
   fraction, or a code that starts with 0, is read a digit at a time.

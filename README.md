@@ -72,9 +72,10 @@ Particles:
 - For any text, `ending` follows the table above, with the marks and the rules for numbers and
   parentheses that NOTES.md gives. `attach` adds the form for that sound, or both if it's unknown.
 - So a word gets both forms if it has no Hangul and no digit, if it ends with a foreign letter or a
-  symbol such as + or °, or if its last digits are joined to other writing, as in €5 or GPT-4.
-- A word keeps its particle after a closing quote, an invisible character, or an aside that touches
-  it and holds no more parentheses.
+  symbol such as + or °, if its last digits are joined to other writing, as in €5 or GPT-4, or if
+  they're followed by a quote that nothing opened, as in 27".
+- A word keeps its particle after a quote that closes a quotation, an invisible character, or an
+  aside that touches it and holds no more parentheses.
 
 Templates:
 - `fill` succeeds just when the template is well formed and each value that it names is given

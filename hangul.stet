@@ -4,7 +4,7 @@
 pub module
 
 part src/letters, src/syllables, src/decomposing, src/composing, src/initials
-part src/text, src/endings, src/numbers, src/particles, src/templates
+part src/text, src/endings, src/quotes, src/numbers, src/particles, src/templates
 part proofs/text, proofs/typing, proofs/sounds, proofs/particles, proofs/messages, proofs/filling
 
 must not panic

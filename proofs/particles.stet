@@ -8,19 +8,20 @@ pub proof fn foreign_word_gets_both_forms(word: Str, particle: Particle) {
   require every char in chars_of(word) { not is_block_or_letter(char) and char is not '0'..='9' }
   claim attach(word, particle) == word + particle.both
 
-  foreign_text_has_no_sound(chars_of(word))
+  foreign_text_has_no_sound(chars_of(word), false)
 }
 
-proof fn foreign_text_has_no_sound(text: [Char]) {
+proof fn foreign_text_has_no_sound(text: [Char], has_stray_quote: Bool) {
   require every char in text { not is_block_or_letter(char) and char is not '0'..='9' }
-  claim sound_of(text) is none
+  claim sound_behind_marks(text, has_stray_quote) is none
   decreases text.size
 
   if not text.is_empty() {
     spec before = text[..text.size - 1]
-    foreign_text_has_no_sound(before)
+    foreign_text_has_no_sound(before, true)
+    foreign_text_has_no_sound(before, false)
     if before.find_last_where(char => char is '(' | ')') is some(at) {
-      foreign_text_has_no_sound(before[..at])
+      foreign_text_has_no_sound(before[..at], has_stray_quote)
     }
   }
 }
@@ -34,7 +35,7 @@ pub proof fn other_last_character_gets_both_forms(word: Str, last: Char, particl
   claim attach(word, particle) == word + particle.both
 }
 
-// A point is left out, since it may end a date.
+// A point is left out, since it may end a date. A quote that closes nothing may be a number's unit.
 pub proof fn closing_mark_keeps_the_particle(
   marked: Str,
   word: Str,
@@ -44,7 +45,39 @@ pub proof fn closing_mark_keeps_the_particle(
   require chars_of(marked) == chars_of(word) + [mark]
   require (is_closing_mark(mark) and mark != '.') or is_invisible(mark)
 
-  claim particle.after(marked) == particle.after(word)
+  claim if not is_stray_quote(chars_of(word), mark) {
+    particle.after(marked) == particle.after(word)
+  }
+
+  claim if every char in chars_of(word) { char is not '0'..='9' } {
+    particle.after(marked) == particle.after(word)
+  }
+
+  claim if chars_of(word).last() is some(last) and hangul_sound(last) is not none {
+    particle.after(marked) == particle.after(word)
+  }
+
+  // At worst, it brings both forms.
+  claim particle.after(marked) == particle.after(word) or particle.after(marked) == particle.both
+
+  stray_quote_only_hides_numbers(chars_of(word))
+}
+
+proof fn stray_quote_only_hides_numbers(text: [Char]) {
+  claim sound_behind_marks(text, true) is none or sound_behind_marks(text, true) == sound_of(text)
+  claim if every char in text { char is not '0'..='9' } {
+    sound_behind_marks(text, true) == sound_of(text)
+  }
+
+  decreases text.size
+
+  if not text.is_empty() {
+    spec before = text[..text.size - 1]
+    stray_quote_only_hides_numbers(before)
+    if before.find_last_where(char => char is '(' | ')') is some(at) {
+      stray_quote_only_hides_numbers(before[..at])
+    }
+  }
 }
 
 // A mark after a digit can't be closing a quotation if none was opened, so it may be said aloud.

@@ -5,20 +5,45 @@ part of hangul
 
 import unicode
 
-spec fn sound_of(text: [Char]) -> Ending? {
+spec fn sound_of(text: [Char]) -> Ending? { sound_behind_marks(text, false) }
+
+// The sound of a text that only silent marks and asides follow, which may include a stray quote.
+spec fn sound_behind_marks(text: [Char], has_stray_quote: Bool) -> Ending? {
   decreases text.size
 
   last = try text.last()
   before = text[..text.size - 1]
   if hangul_sound(last) is some(sound) { return sound }
-  if last is '0'..='9' { return number_sound(text) }
+  if last is '0'..='9' {
+    return if has_stray_quote { none } else { number_sound(text) }
+  }
+
   if last == '.' and last_except(before, is_invisible) is some('0'..='9') { return none }
-  if is_closing_mark(last) or is_invisible(last) { return sound_of(before) }
+  if is_closing_mark(last) or is_invisible(last) {
+    return sound_behind_marks(before, has_stray_quote or is_stray_quote(before, last))
+  }
+
   if last != ')' { return none }
 
   at = try before.find_last_where(char => char is '(' | ')')
   if before[at] == ')' { return none }
-  sound_of(if at == 0 { before } else { before[..at] })
+  sound_behind_marks(if at == 0 { before } else { before[..at] }, has_stray_quote)
+}
+
+// True if the mark is a quote that closes no quotation.
+spec fn is_stray_quote(before: [Char], mark: Char) -> Bool {
+  match mark {
+    '”' => last_except(before, char => char is not '“' | '”') != '“'
+    '’' => last_except(before, char => char is not '‘' | '’') != '‘'
+    '"' | '\'' => {
+      at = before.find_last_where(char => char == mark) else return true
+      last_except(
+        before[..at],
+        char => is_invisible(char) or (is_opening_mark(char) and char != mark),
+      ) is some(char) and not char.is_space()
+    }
+    else => false
+  }
 }
 
 // This goes by Unicode's numbering, in which ㄹ is the eighth final, and not by the package's

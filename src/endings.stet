@@ -23,13 +23,18 @@ pub fn ending(word: Str) -> Ending? {
   // The sound of an English word is never guessed.
   claim if last_char(word) is none | some('a'..='z' | 'A'..='Z') { result is none }
 
-  var rest = word
+  var rest = word, may_have_unit = false
   while pop_char(edit rest) is some(char) {
     invariant rest.size <= word.size and rest == word.bytes[..rest.size]
-    invariant sound_of(chars_of(rest)) == sound_of(chars_of(word))
+    invariant sound_behind_marks(chars_of(rest), may_have_unit) == sound_of(chars_of(word))
 
     if hangul_ending(char) is some(sound) { return sound }
-    if char.is_digit() { return number_ending(word.first_bytes(rest.size + 1)) }
+    if char.is_digit() {
+      return if may_have_unit { none } else { number_ending(word.first_bytes(rest.size + 1)) }
+    }
+
+    // 27" ends with 인치, and 6' with 피트.
+    if closes_nothing(rest, char) { may_have_unit = true }
 
     // A date such as 2027. 1. 2. ends with an unwritten 일.
     if char == '.' and ends_with_digit(rest) { return none }

@@ -42,10 +42,7 @@ fn may_precede_number(before: Str) -> Bool {
   })
 
   char = last_char(rest) else return true
-  char.is_space()
-    or hangul_ending(char) is not none
-    or char is '"' | '\'' | '`' | '‘' | '“' | '«' | '「' | '『' | '〈' | '《' | '【' | '[' | '<'
-      | '('
+  char.is_space() or hangul_ending(char) is not none or is_opener(char)
 }
 
 table digit_ending(digit: u8) -> Ending? {

@@ -1,0 +1,39 @@
+// Tells a quote that closes a quotation from one that may stand for a unit, as in 27" or 6'.
+
+part of hangul
+
+import unicode
+
+// Returns true if the mark is a quote, and the text before it has left no quotation of its kind
+// open.
+fn closes_nothing(before: Str, mark: Char) -> Bool {
+  claim result == is_stray_quote(chars_of(before), mark)
+
+  opening = opening_quote(mark) else return false
+  (through_quote, _) = split_suffix_where(before, char => char != opening and char != mark)
+  var earlier = through_quote
+  if pop_char(edit earlier) != opening { return true }
+  if opening != mark { return false }
+
+  // A straight quote looks the same at both ends, so it only opens a quotation if it starts a word.
+  (outside, _) = split_suffix_where(earlier, char => {
+    (is_opener(char) and char != mark) or unicode.is_default_ignorable(char)
+  })
+
+  last_char(outside) is some(char) and not char.is_space()
+}
+
+// Only these four quotes are also written for units.
+table opening_quote(closing: Char) -> Char? {
+  '"'  => '"'
+  '\'' => '\''
+  '”'  => '“'
+  '’'  => '‘'
+  else => none
+}
+
+fn is_opener(char: Char) -> Bool {
+  claim result == is_opening_mark(char)
+
+  char is '"' | '\'' | '`' | '‘' | '“' | '«' | '「' | '『' | '〈' | '《' | '【' | '[' | '<' | '('
+}
