@@ -111,3 +111,9 @@ test "a mark for inches or feet isn't taken for a closing quote" {
   expect attach("모니터 27\"", :eul_reul) == "모니터 27\"을(를)"
   expect ending(each("5'3\"", "5' 3\"", "6'", "27”", "27''")) is none
 }
+
+// These end with 달러, 일, 일, 조 and 인치.
+test "a space or a quote doesn't part digits from the rest of their figure" {
+  expect attach("$ 3", :eul_reul) == "$ 3을(를)"
+  expect ending(each("2027. 1. 2", "1 / 2", "1 000 000 000 000", "5'3")) is none
+}
