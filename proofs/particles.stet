@@ -121,3 +121,20 @@ pub proof fn joined_digits_get_both_forms(
 
   claim attach(word, particle) == word + particle.both
 }
+
+// Spaces don't make a plain number of digits that may belong with a currency sign or other digits.
+pub proof fn spaced_digits_get_both_forms(
+  word: Str,
+  before: [Char],
+  start: Char,
+  spaces: [Char],
+  digits: [Char],
+  particle: Particle,
+) {
+  require chars_of(word) == before + [start] + spaces + digits
+  require start is '0'..='9' | '$' | '€' | '£' | '¥' | '₩'
+  require not spaces.is_empty() and every char in spaces { char is ' ' | '\u{a0}' | '\u{202f}' }
+  require not digits.is_empty() and every char in digits { char is '0'..='9' }
+
+  claim attach(word, particle) == word + particle.both
+}

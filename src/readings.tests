@@ -63,3 +63,34 @@ test "a number keeps its particle in any quotes, whatever was written before the
     }
   }
 }
+
+// Each _ is a place where writers may or may not leave a space, and N is any number.
+const figures: List<(Str, Str)> = [
+  ("$_N", "달러"),
+  ("US$_-N", "달러"),
+  ("€_N,50", "유로"),
+  ("₩_N", "원"),
+  ("2027._1._N", "일"),
+  ("1_/_N", "일"),
+  ("5'_N", "인치"),
+  ("5’_N", "인치"),
+  ("N_000_000_000_000", "조"),
+  ("N'000'000'000'000", "조"),
+]
+
+test "a price, a date or any other figure never gets a wrong particle, however it's spaced" {
+  (figure, said_last) = each(figures)
+  space = each("", " ", "  ", "\u{a0}", "\u{202f}", "\u{3000}", "\u{2069} \u{2068}")
+  for (open, close) in wrappings {
+    for number in 1..=30 {
+      written = figure.replace("_", space).replace("N", "{number}")
+      expect is_never_wrong("{open}{written}{close}", said_last)
+    }
+  }
+}
+
+test "a number that's said on its own keeps its particle, though another comes before it" {
+  before =
+    each("1, 2, ", "1 + ", "1 - ", "1 : ", "1~2 중 ", "1월 ", "[12:30] ", "1\n", "1\t", "끝. ")
+  expect ending("{before}3") == ending("삼")
+}
