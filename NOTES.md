@@ -6,8 +6,8 @@ SPEC.md is silent on these, so each is a decision that the owner may want to cha
 - **Which ending sounds are unknown?** Hangul is known, and so is a plain number, which is read the
   Sino-Korean way (3 is 삼). Everything else is unknown, including English words and Chinese
   characters, since their spelling doesn't settle how they're said.
-- **Is a number plain if a quote or a space parts it from other writing?** Yes, so a[3], 5'3 and
-  $ 3 are read as 삼, and 1 000 as its last group. Some of these are said another way.
+- **Is a number plain if a bracket or a space parts it from a word?** Yes, so a[3] and 레벨 3 are
+  read as 삼. Some of these are said another way.
 - **What is a letter?** A key of the standard two-set keyboard. So ㅘ and ㅄ are two letters each,
   while ㄲ and ㅐ are one.
 - **What does a template look like?** `{name}` stands for a value, and `{이/가}` for a particle.
@@ -49,5 +49,8 @@ SPEC.md is silent on these, so each is a decision that the owner may want to cha
 - Digits that are joined to other writing than Hangul ($5, GPT-4, 1/2, 3:30, 2027-01-02) have an
   unknown sound. So do digits with two points or a trailing one, and a whole number that ends with
   24 or more zeros.
+- Digits are unknown too if only spaces, points, slashes or `'` ’ part them from a currency sign or
+  from other digits ($ 3, 2027. 1. 2, 1 / 2, 5'3, 1 000, 010 1234 5678). A tab or a line break
+  starts a new number.
 - A value's name has to match exactly, including its case.
 - Spaces just inside a template's braces are ignored, as are values that it doesn't name.

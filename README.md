@@ -73,7 +73,8 @@ Particles:
   parentheses that NOTES.md gives. `attach` adds the form for that sound, or both if it's unknown.
 - So a word gets both forms if it has no Hangul and no digit, if it ends with a foreign letter or a
   symbol such as + or °, if its last digits are joined to other writing, as in €5 or GPT-4, or if
-  they're followed by a quote that nothing opened, as in 27".
+  they're followed by a quote that nothing opened, as in 27". So do $ 3 and 1 000, where a space
+  parts the digits from a currency sign or from other digits.
 - A word keeps its particle after a quote that closes a quotation, an invisible character, or an
   aside that touches it and holds no more parentheses.
 

@@ -3,6 +3,8 @@
 
 part of hangul
 
+import unicode
+
 // With no Hangul and no digit to go by, both forms are shown, whatever marks the word has.
 pub proof fn foreign_word_gets_both_forms(word: Str, particle: Particle) {
   require every char in chars_of(word) { not is_block_or_letter(char) and char is not '0'..='9' }
@@ -137,4 +139,14 @@ pub proof fn spaced_digits_get_both_forms(
   require not digits.is_empty() and every char in digits { char is '0'..='9' }
 
   claim attach(word, particle) == word + particle.both
+
+  spec lead = before + [start] + spaces
+  prove every char in spaces { is_figure_separator(char) and not is_invisible(char) }
+  prove not is_figure_separator(start)
+  prove start is '0'..='9' or unicode.category(start) == :currency_symbol
+  prove lead.find_last_where(char => not is_figure_separator(char)) == before.size
+  prove is_mid_figure(lead)
+  prove is_joined(lead)
+  prove chars_of(word).find_last_where(char => char is not '0'..='9' | ',' | '.') == lead.size - 1
+  prove chars_of(word)[..lead.size] == lead
 }

@@ -87,10 +87,25 @@ spec fn number_sound(text: [Char]) -> Ending? {
   }
 }
 
-// True if a number after this text would be joined to other writing than Hangul.
+// True if a number after this text would be part of a figure, or joined to other writing than
+// Hangul.
 spec fn is_joined(before: [Char]) -> Bool {
-  last_except(before, char => char is '+' | '-' | '#' or is_invisible(char)) is some(char)
-    and not (char.is_space() or hangul_sound(char) is not none or is_opening_mark(char))
+  at = before.find_last_where(char => not (char is '+' | '-' | '#' or is_invisible(char)))
+    else return false
+  last = before[at]
+  is_mid_figure(before[..at + 1])
+    or not (last.is_space() or hangul_sound(last) is not none or is_opening_mark(last))
+}
+
+spec fn is_mid_figure(text: [Char]) -> Bool {
+  last_except(text, is_figure_separator) is some(char)
+    and (char is '0'..='9' or unicode.category(char) == :currency_symbol)
+}
+
+spec fn is_figure_separator(char: Char) -> Bool {
+  ['.', '/', '\'', '’'].has(char)
+    or unicode.category(char) == :space_separator
+    or is_invisible(char)
 }
 
 // The sound is that of the last word that's said, which is a digit or a unit.

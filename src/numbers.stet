@@ -41,8 +41,24 @@ fn may_precede_number(before: Str) -> Bool {
     char is '+' | '-' | '#' or unicode.is_default_ignorable(char)
   })
 
+  if leaves_a_figure_open(rest) { return false }
   char = last_char(rest) else return true
   char.is_space() or hangul_ending(char) is not none or is_opener(char)
+}
+
+// Returns true if digits after this text may be the last part of something longer, as they are in
+// $ 3, 2027. 1. 2, 1 / 2, 5'3 and 1 000. A tab or a line break ends a figure.
+fn leaves_a_figure_open(text: Str) -> Bool {
+  claim result == is_mid_figure(chars_of(text))
+
+  (rest, _) = split_suffix_where(text, char => {
+    char is '.' | '/' | '\'' | '’'
+      or unicode.category(char) == :space_separator
+      or unicode.is_default_ignorable(char)
+  })
+
+  char = last_char(rest) else return false
+  char.is_digit() or unicode.category(char) == :currency_symbol
 }
 
 table digit_ending(digit: u8) -> Ending? {
