@@ -1,3 +1,5 @@
+import unicode
+
 expect fill("", []) == ""
 
 test "each particle suits the value before it" {
@@ -28,6 +30,14 @@ test "every particle can be written in either order" {
   word = each("집", "소", "길", "Tom")
   expect fill(each("{word}\{{one}/{other}}", "{word}\{{other}/{one}}"), [])
     == attach(word, particle)
+}
+
+test "every particle can be written in Unicode's decomposed form" {
+  particle = each(Particle.all)
+  (one, other) = (particle.after_consonant, particle.after_vowel)
+  word = unicode.nfd(each("집", "소", "길", "Tom"))
+  template = unicode.nfd(each("{word}\{{one}/{other}}", "{word}\{{other}/{one}}"))
+  expect fill(template, []) == attach(word, particle)
 }
 
 test "spaces in braces, reused values and unused values are allowed" {
