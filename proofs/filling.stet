@@ -3,6 +3,8 @@
 
 part of hangul
 
+import unicode
+
 // A value appears exactly as it was given, whatever it holds and whatever the other names are.
 pub proof fn value_appears_as_given(
   longer: Str,
@@ -115,7 +117,20 @@ proof fn forms_are_read(particle: Particle, first: [u8], second: [u8]) {
   require particle.has_forms(first, second)
 
   claim every byte in field { not is_brace(byte) } by { cases particle }
-  claim part_between_braces(field.trim()) == Part.particle(particle) by { cases particle }
+  claim part_between_braces(field.trim()) == Part.particle(particle)
+
+  forms_are_composed(particle)
+  prove field.trim() == field by { cases particle }
+  prove field.cut('/') == (first, second) by { cases particle }
+  prove first.trim() == first and second.trim() == second by { cases particle }
+  prove Particle.all.first_where(other => other.has_forms(first, second)) == particle by {
+    cases particle
+  }
+}
+
+proof fn forms_are_composed(particle: Particle) {
+  claim unicode.nfc_spec(particle.after_consonant) == particle.after_consonant by { cases particle }
+  claim unicode.nfc_spec(particle.after_vowel) == particle.after_vowel by { cases particle }
 }
 
 proof fn parts_only_add(parts: [Part], added: [Part], values: [(Str, Str)]) {

@@ -2,6 +2,8 @@
 
 part of hangul
 
+import unicode
+
 // One byte of a template's own text, or one pair of braces.
 spec type Part = byte(u8) | value([u8]) | particle(Particle)
 
@@ -24,7 +26,12 @@ spec fn part_between_braces(field: [u8]) -> Part? {
   if field.size == 0 { return none }
   (first, some(second)) = field.cut('/') else return :value(field)
   :particle(
-    try Particle.all.first_where(particle => particle.has_forms(first.trim(), second.trim()))
+    try Particle.all.first_where(
+      particle => particle.has_forms(
+        unicode.nfc_spec(first.trim()),
+        unicode.nfc_spec(second.trim()),
+      )
+    )
   )
 }
 

@@ -2,6 +2,8 @@
 
 part of hangul
 
+import unicode
+
 // A message whose braces and particles have been checked. In its text:
 // - `{name}` stands for a value.
 // - `{을/를}` stands for a Particle, with its two forms in either order.
@@ -112,7 +114,8 @@ fn field_piece(field: Str, at: Size) -> Piece fails TemplateError {
 
   if field.is_empty() { fail :empty_braces(at) }
   (first, some(second)) = field.cut('/') else return :value(field)
-  :particle(Particle.with_forms(first.trim(), second.trim()) else fail :unknown_particle(field))
+  particle = Particle.with_forms(unicode.nfc(first.trim()), unicode.nfc(second.trim()))
+  :particle(particle else fail :unknown_particle(field))
 }
 
 fn Particle.with_forms(first: Str, second: Str) -> Particle? {
