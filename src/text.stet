@@ -35,6 +35,7 @@ fn split_suffix_where(text: Str, passes: pure fn(Char) -> Bool) -> (Str, Str) {
 
   var before = text
   loop {
+    // This is why the text can be cut where `before` ends.
     invariant text.starts_with(before) and text.is_boundary(before.size)
     decreases before.size
 
