@@ -43,8 +43,9 @@ pair fails with a `TemplateError`, and a value that's missing or given twice wit
 
 The pairs are 은/는, 이/가, 을/를, 과/와, 아/야, 으로/로, 이나/나, 이랑/랑, 이라/라, 이란/란, 이며/며,
 이든/든, 이야/야, 이여/여, 이다/다, 이에요/예요 and 이었/였. In code they're `:eun_neun`, `:i_ga` and so
-on, as src/particles.stet lists them. Write a longer particle as `{으로/로}부터`, and any other form
-of 이다 with the bare `{이/}`, as in `{이/}지만`.
+on, as src/particles.stet lists them. Write a longer particle as `{으로/로}부터`. Where another
+form of 이다 just drops its 이 after a vowel, use the bare `{이/}`, as in `{이/}지만`. Write the rest
+in full, since 이어서, 인 and 입니다 suit any word.
 
 | The word ends with | Its sound is | For example |
 |-|-|-|

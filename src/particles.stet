@@ -5,7 +5,7 @@ part of hangul
 // The particles that have two forms. `both` is what's shown when the sound before one is unknown.
 //
 // A longer particle that starts with one of these is written by adding the rest, as in 으로 and
-// 부터. `i` is the bare 이 that any other form of 이다 has after a consonant, as in 이지만 and
+// 부터. `i` is the bare 이 that many other forms of 이다 drop after a vowel, as in 이지만 and
 // 지만.
 pub table Particle | after_consonant: Str | after_vowel: Str | both: Str {
   eun_neun         | "은"                 | "는"             | "은(는)"
