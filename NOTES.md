@@ -7,10 +7,21 @@ SPEC.md is silent on these, so each is a decision that the owner may want to cha
   Sino-Korean way (3 is 삼). Everything else is unknown, including English words and Chinese
   characters, since their spelling doesn't settle how they're said.
 - **Is a number plain if a bracket or a space parts it from a word?** Yes, so a[3] and 레벨 3 are
-  read as 삼. Some of these are said another way.
+  read as 삼. That breaks rule 5 for some that look the same: Windows 7 (세븐), 아이폰6 (식스),
+  USD 3, the time 3 : 32 and the footnote in 사과[1]. Both forms could be shown after a foreign word
+  or a bracket, but then Level 3 and a[3] would get both too.
+- **Should `compose` leave old Hangul alone?** It types the modern letters of an old block, so
+  가ᄒᆞᆫ becomes 갛ᆞㄴ. It could keep such a block whole instead.
 - **What is a letter?** A key of the standard two-set keyboard. So ㅘ and ㅄ are two letters each,
   while ㄲ and ㅐ are one.
 - **What does a template look like?** `{name}` stands for a value, and `{이/가}` for a particle.
+  Only ASCII spaces are ignored inside the braces, so a no-break or full-width one counts as part of
+  the name or the particle, which then isn't found.
+- **Should a value's punctuation pair with the template's?** It does, so in `안내(대상: {a}{이/가})`
+  the value `민준:)` closes the aside, and gets the particle of 안내. Reading each value alone would
+  avoid that, but would misread the 2 in `1/{a}`.
+- **Can templates come from strangers?** It's assumed that they can't. `fill` takes seconds for
+  40,000 `{이/}` in a row, or as many different names, and four times as long for twice as many.
 
 ## Rules that must always hold
 1. Every modern syllable, and every word made of them, comes back as itself when I take it apart
@@ -53,4 +64,4 @@ SPEC.md is silent on these, so each is a decision that the owner may want to cha
   from other digits ($ 3, 2027. 1. 2, 1 / 2, 5'3, 1 000, 010 1234 5678). A tab or a line break
   starts a new number.
 - A value's name has to match exactly, including its case.
-- Spaces just inside a template's braces are ignored, as are values that it doesn't name.
+- ASCII spaces just inside a template's braces are ignored, as are values that it doesn't name.

@@ -53,7 +53,7 @@ in full, since 이어서, 인 and 입니다 suit any word.
 | A plain number | that of its Sino-Korean reading | 2를, 3을, 1,000을 |
 | A closing quote, or `.` `!` `?` `…` `~` | that of what comes before | ‘책’을 |
 | An aside that touches the word | that of the word | 사과(apple)를 |
-| Anything else | unknown, so both forms are shown | Tom을(를), MP3(으)로 |
+| Anything else | unknown, so both forms are shown | Tom을(를), MP3(으)로, 27"을(를) |
 
 ## What's proved
 Letters and blocks:
@@ -72,12 +72,13 @@ Letters and blocks:
 Particles:
 - For any text, `ending` follows the table above, with the marks and the rules for numbers and
   parentheses that NOTES.md gives. `attach` adds the form for that sound, or both if it's unknown.
-- So a word gets both forms if it has no Hangul and no digit, if it ends with a foreign letter or a
-  symbol such as + or °, if its last digits are joined to other writing, as in €5 or GPT-4, or if
-  they're followed by a quote that nothing opened, as in 27". So do $ 3 and 1 000, where a space
-  parts the digits from a currency sign or from other digits.
-- A word keeps its particle after a quote that closes a quotation, an invisible character, or an
-  aside that touches it and holds no more parentheses.
+- So a word gets both forms if it has no Hangul and no digit, or if it ends with a foreign letter or
+  a symbol such as + or °.
+- A number gets both forms if it's joined to other writing than Hangul (€5, GPT-4), if only spaces
+  part it from a currency sign or other digits ($ 3, 1 000), or if its quote was never opened (27").
+- A word keeps its particle after an invisible character, or an aside that touches it and holds no
+  more parentheses. It does after a closing quote too, unless it's a number and the quote may be a
+  unit.
 
 Templates:
 - `fill` succeeds just when the template is well formed and each value that it names is given
@@ -89,17 +90,20 @@ Templates:
 No call panics or loops forever.
 
 The proofs of endings and templates compare the code with separate descriptions, in
-proofs/sounds.stet and proofs/messages.stet. They can't show that those are good Korean. They take
-which characters are spaces, and which are invisible, from Stet's Unicode data.
+proofs/sounds.stet and proofs/messages.stet. They can't show that those are good Korean, so it
+isn't proved that a particle is never wrong: NOTES.md lists numbers that are said another way. They
+take spaces, currency signs, invisible characters and composed (NFC) forms from Stet's Unicode data.
 
 ## What's only tested
 - The tables that the proofs rely on: which letter is which, what each compound is made of, and how
   each particle is spelled. They're compared with Unicode's data or with real words.
 - The rest of typing, such as that two lone vowels join, which is compared with a plain model.
 - That decomposed (NFD) text has the same keys, initials and ending as its blocks, which is tried
-  for every syllable.
+  for every syllable, and that a template's particles can be written that way.
 - That a number's last word is the one that ends its full reading, which is tried for 1 to 99
   followed by zeros, up to 24 digits.
+- That inches, feet, prices, dates and fractions never get a wrong particle, which is tried for some
+  common ways to write them.
 - Which error a refused template gives, and its position. They're compared with a plain model.
 
 How long a call takes is neither proved nor tested.
