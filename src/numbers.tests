@@ -117,3 +117,17 @@ test "a space or a quote doesn't part digits from the rest of their figure" {
   expect attach("$ 3", :eul_reul) == "$ 3을(를)"
   expect ending(each("2027. 1. 2", "1 / 2", "1 000 000 000 000", "5'3")) is none
 }
+
+// These end with 식스, 달러 and 분.
+test "a number after a foreign word or a spaced colon gets both forms" {
+  word =
+    each("iPhone 6", "USD 3", "3 : 32", "No. 3", "Issue #3", "HP: 3", "Café 3", "Cafe\u{301} 3")
+  expect attach(word, :eul_reul) == "{word}을(를)"
+  expect attach("Windows 7", :euro_ro) == "Windows 7(으)로"
+}
+
+test "a number stays plain after Hangul, a comma, an opening quote or a line break" {
+  word = each("레벨 3", "아이폰6", "1, 2, 3", "Tom ‘3’", "Tom\n3")
+  expect attach(word, :eul_reul) == "{word}을"
+  expect attach("점수: 2", :eul_reul) == "점수: 2를"
+}
