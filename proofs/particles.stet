@@ -150,3 +150,23 @@ pub proof fn spaced_digits_get_both_forms(
   prove chars_of(word).find_last_where(char => char is not '0'..='9' | ',' | '.') == lead.size - 1
   prove chars_of(word)[..lead.size] == lead
 }
+
+// A number after a foreign word may be said in that language, or before the word, as in USD 3.
+pub proof fn digits_after_foreign_word_get_both_forms(
+  word: Str,
+  before: [Char],
+  letter: Char,
+  gap: [Char],
+  digits: [Char],
+  particle: Particle,
+) {
+  require chars_of(word) == before + [letter] + gap + [' '] + digits
+  require unicode.is_letter(letter) and not is_invisible(letter)
+
+  // Hangul's first letter is U+1100, and those in the second range are Chinese.
+  require letter is '\u{0}'..='\u{10ff}' | '\u{4e00}'..='\u{9fff}'
+  require every char in gap { char is ' ' | '.' | ':' | '/' }
+  require not digits.is_empty() and every char in digits { char is '0'..='9' }
+
+  claim attach(word, particle) == word + particle.both
+}

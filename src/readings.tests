@@ -1,6 +1,7 @@
 // Writes numbers as people do, and compares each with the word that's said last when it's read
 // aloud. These tests know nothing of the package's rules, so a rule that's wrong fails them.
 
+import unicode
 import /hangul { ending }
 
 // Showing both forms is never wrong.
@@ -70,6 +71,10 @@ const figures: List<(Str, Str)> = [
   ("US$_-N", "달러"),
   ("€_N,50", "유로"),
   ("₩_N", "원"),
+  ("USD_N", "달러"),
+  ("EUR_-N", "유로"),
+  ("3_:_N", "분"),
+  ("1_:_20_:_N", "초"),
   ("2027._1._N", "일"),
   ("1_/_N", "일"),
   ("5'_N", "인치"),
@@ -85,6 +90,34 @@ test "a price, a date or any other figure never gets a wrong particle, however i
     for number in 1..=30 {
       written = figure.replace("_", space).replace("N", "{number}")
       expect is_never_wrong("{open}{written}{close}", said_last)
+    }
+  }
+}
+
+// As above, each _ may be a space. A number after one of these may well be said in English.
+const names: List<Text> = [
+  "iPhone_",
+  "신형 Galaxy S_",
+  "No._",
+  "Issue_#",
+  "Part_:_",
+  "PS_/_",
+  "Summer_'",
+  "Café_",
+  "Phở_",
+  "Союз_",
+  "हिन्दी_",
+  "ドラクエ_",
+  "三國志_",
+]
+
+test "a number in a foreign name never gets a wrong particle, however it's spaced or encoded" {
+  name = each(names)
+  space = each("", " ", "  ", "\u{a0}", "\u{3000}", "\u{2069} \u{2068}")
+  for (open, close) in wrappings {
+    for at, said_last in "원 투 쓰리 포 파이브 식스 세븐 에이트 나인 텐".words().list() {
+      written = "{open}{name.replace("_", space)}{at + 1}{close}"
+      expect is_never_wrong(written, said_last) and is_never_wrong(unicode.nfd(written), said_last)
     }
   }
 }
