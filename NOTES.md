@@ -6,10 +6,8 @@ SPEC.md is silent on these, so each is a decision that the owner may want to cha
 - **Which ending sounds are unknown?** Hangul is known, and so is a plain number, which is read the
   Sino-Korean way (3 is 삼). Everything else is unknown, including English words and Chinese
   characters, since their spelling doesn't settle how they're said.
-- **Is a number plain if a bracket or a space parts it from a word?** Yes, so a[3] and 레벨 3 are
-  read as 삼. That breaks rule 5 for some that look the same: Windows 7 (세븐), 아이폰6 (식스),
-  USD 3, the time 3 : 32 and the footnote in 사과[1]. Both forms could be shown after a foreign word
-  or a bracket, but then Level 3 and a[3] would get both too.
+- **Is a number plain if a bracket parts it from a word?** Yes, so a[3] is read as 삼. That breaks
+  rule 5 for the footnote in 사과[1].
 - **Should `compose` leave old Hangul alone?** It types the modern letters of an old block, so
   가ᄒᆞᆫ becomes 갛ᆞㄴ. It could keep such a block whole instead.
 - **What is a letter?** A key of the standard two-set keyboard. So ㅘ and ㅄ are two letters each,
@@ -60,8 +58,12 @@ SPEC.md is silent on these, so each is a decision that the owner may want to cha
 - Digits that are joined to other writing than Hangul ($5, GPT-4, 1/2, 3:30, 2027-01-02) have an
   unknown sound. So do digits with two points or a trailing one, and a whole number that ends with
   24 or more zeros.
-- Digits are unknown too if only spaces, points, slashes or `'` ’ part them from a currency sign or
-  from other digits ($ 3, 2027. 1. 2, 1 / 2, 5'3, 1 000, 010 1234 5678). A tab or a line break
-  starts a new number.
+- Digits are unknown too if only spaces or `.` `:` `/` `'` ’ part them, or their sign, from other
+  digits, a currency sign or a letter that isn't Hangul (1 000, 2027. 1. 2, 3 : 32, 5'3, $ 3,
+  iPhone 6, Issue #3). A tab or a line break starts a new number.
+- Such a letter may be of any script, and may have combining accents. An obsolete Hangul letter isn't
+  one, and a half-width one is.
+- A number after Hangul is read the Sino-Korean way, even in 아이폰6, since nothing tells that from
+  시즌6.
 - A value's name has to match exactly, including its case.
 - ASCII spaces just inside a template's braces are ignored, as are values that it doesn't name.

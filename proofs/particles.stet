@@ -169,4 +169,15 @@ pub proof fn digits_after_foreign_word_get_both_forms(
   require not digits.is_empty() and every char in digits { char is '0'..='9' }
 
   claim attach(word, particle) == word + particle.both
+
+  spec lead = before + [letter] + gap + [' ']
+  prove every char in gap + [' '] { is_figure_separator(char) }
+  prove not is_figure_separator(letter) and not may_be_in_accent(letter)
+  prove is_foreign_letter(letter)
+  prove lead.find_last_where(char => not is_figure_separator(char)) == before.size
+  prove last_except(lead[..before.size + 1], may_be_in_accent) == letter
+  prove is_mid_figure(lead)
+  prove is_joined(lead)
+  prove chars_of(word).find_last_where(char => char is not '0'..='9' | ',' | '.') == lead.size - 1
+  prove chars_of(word)[..lead.size] == lead
 }

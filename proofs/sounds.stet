@@ -98,12 +98,26 @@ spec fn is_joined(before: [Char]) -> Bool {
 }
 
 spec fn is_mid_figure(text: [Char]) -> Bool {
-  last_except(text, is_figure_separator) is some(char)
-    and (char is '0'..='9' or unicode.category(char) == :currency_symbol)
+  at = text.find_last_where(char => not is_figure_separator(char)) else return false
+  text[at] is '0'..='9'
+    or unicode.category(text[at]) == :currency_symbol
+    or (last_except(text[..at + 1], may_be_in_accent) is some(char) and is_foreign_letter(char))
+}
+
+spec fn may_be_in_accent(char: Char) -> Bool {
+  [unicode.Category.nonspacing_mark, :spacing_mark, :enclosing_mark].has(unicode.category(char))
+    or is_invisible(char)
+}
+
+// These are Unicode's ranges for Hangul's syllables and for its letters, modern and old.
+spec fn is_foreign_letter(char: Char) -> Bool {
+  unicode.is_letter(char)
+    and Int(char) is not 0xac00..=0xd7a3 | 0x3131..=0x318e
+    and Int(char) is not 0x1100..=0x11ff | 0xa960..=0xa97f | 0xd7b0..=0xd7ff
 }
 
 spec fn is_figure_separator(char: Char) -> Bool {
-  ['.', '/', '\'', '’'].has(char)
+  ['.', ':', '/', '\'', '’'].has(char)
     or unicode.category(char) == :space_separator
     or is_invisible(char)
 }

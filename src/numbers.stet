@@ -47,18 +47,37 @@ fn may_precede_number(before: Str) -> Bool {
 }
 
 // Returns true if digits after this text may be the last part of something longer, as they are in
-// $ 3, 2027. 1. 2, 1 / 2, 5'3 and 1 000. A tab or a line break ends a figure.
+// $ 3, 2027. 1. 2, 1 / 2, 3 : 32, 5'3, 1 000 and iPhone 6. A tab or a line break ends a figure.
 fn leaves_a_figure_open(text: Str) -> Bool {
   claim result == is_mid_figure(chars_of(text))
 
   (rest, _) = split_suffix_where(text, char => {
-    char is '.' | '/' | '\'' | '’'
+    char is '.' | ':' | '/' | '\'' | '’'
       or unicode.category(char) == :space_separator
       or unicode.is_default_ignorable(char)
   })
 
   char = last_char(rest) else return false
-  char.is_digit() or unicode.category(char) == :currency_symbol
+  char.is_digit() or unicode.category(char) == :currency_symbol or ends_with_foreign_letter(rest)
+}
+
+// The letter's accents may follow it as characters of their own, as they do in decomposed text.
+fn ends_with_foreign_letter(text: Str) -> Bool {
+  claim result
+    == (last_except(chars_of(text), may_be_in_accent) is some(char) and is_foreign_letter(char))
+
+  (bare, _) = split_suffix_where(text, char => {
+    unicode.category(char) is :nonspacing_mark | :spacing_mark | :enclosing_mark
+      or unicode.is_default_ignorable(char)
+  })
+
+  last_char(bare) is some(char) and unicode.is_letter(char) and not is_hangul(char)
+}
+
+// Old Hangul is included, though its sounds are unknown.
+fn is_hangul(letter: Char) -> Bool {
+  letter is '가'..='힣' | 'ㄱ'..='ㆎ'
+    or letter is '\u{1100}'..='\u{11ff}' | '\u{a960}'..='\u{a97f}' | '\u{d7b0}'..='\u{d7ff}'
 }
 
 table digit_ending(digit: u8) -> Ending? {

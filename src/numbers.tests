@@ -1,3 +1,4 @@
+import unicode
 import ./characters { chars_where, is_modern_hangul, is_visible }
 
 test "a number ends as it's said" {
@@ -130,4 +131,19 @@ test "a number stays plain after Hangul, a comma, an opening quote or a line bre
   word = each("레벨 3", "아이폰6", "1, 2, 3", "Tom ‘3’", "Tom\n3")
   expect attach(word, :eul_reul) == "{word}을"
   expect attach("점수: 2", :eul_reul) == "점수: 2를"
+}
+
+test "after a space, a number is unknown just after a digit, a currency sign or a foreign letter" {
+  expect chars_where(char => {
+    is_hangul = unicode.script(char) == :hangul and char is not '\u{ffa0}'..='\u{ffdc}'
+    is_foreign = unicode.is_letter(char) and is_visible(char) and not is_hangul
+    is_figure = char.is_digit() or unicode.category(char) == :currency_symbol
+    (ending("{char} 2") is none) != (is_foreign or is_figure)
+  }) == ""
+}
+
+test "an accent belongs to the character before it" {
+  accent = each("\u{301}", "\u{323}\u{302}", "\u{93e}", "\u{20dd}", "\u{200d}\u{301}\u{2069}")
+  expect ending("e{accent} 2") is none
+  expect ending("{each("", "가", "1", "$", "=", "e ")}{accent} 2") == :vowel
 }

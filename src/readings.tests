@@ -17,8 +17,8 @@ const lead_ins: List<Text> = [
   "6' 또는 ",
   "24'' 또는 ",
   "24” 또는 ",
-  "Tom's ",
-  "Tom’s ",
+  "Tom's 것 ",
+  "Tom’s 것 ",
   `"책"과 `,
   "'책'과 ",
   "‘책’과 ",
@@ -46,7 +46,7 @@ const wrappings: List<(Str, Str)> = [
 
 test "a measure never gets its number's particle in place of its unit's" {
   (mark, unit) = each((`"`, "인치"), ("”", "인치"), ("''", "인치"), ("'", "피트"), ("’", "피트"))
-  for lead_in in lead_ins {
+  for lead_in in lead_ins + ["Tom's ", "Tom’s "] {
     for (open, close) in wrappings {
       for number in 0..=30 {
         expect is_never_wrong("{lead_in}{open}{number}{mark}{close}", unit)
@@ -124,6 +124,6 @@ test "a number in a foreign name never gets a wrong particle, however it's space
 
 test "a number that's said on its own keeps its particle, though another comes before it" {
   before =
-    each("1, 2, ", "1 + ", "1 - ", "1 : ", "1~2 중 ", "1월 ", "[12:30] ", "1\n", "1\t", "끝. ")
+    each("1, 2, ", "1 + ", "1 - ", "점수 : ", "1~2 중 ", "1월 ", "[12:30] ", "1\n", "1\t", "끝. ")
   expect ending("{before}3") == ending("삼")
 }
