@@ -77,3 +77,19 @@ test "a word that's all in parentheses is said" {
 test "parentheses that could be read two ways leave the sound unknown" {
   expect ending(each("보고서 (최종)", "사과)", "사과(과일(빨강))", "()")) is none
 }
+
+// A reader says 사과를 and 책을, but a[3] may be read with its index.
+test "a bracket that touches a word leaves the sound unknown" {
+  word = each("사과[1]", "사과[주석]", "책[1][2]", "a[3]", "‘사과[1]’", "[사과[1]]")
+  expect attach(word, :eul_reul) == "{word}을(를)"
+}
+
+test "a bracket that starts a word, or was never opened, is read as a quote" {
+  for word in ["[검]", "‘[검]’", "책]", "영화〈괴물〉"] {
+    expect attach(word, :eul_reul) == "{word}을"
+  }
+
+  for word in ["보낸 [사과]", "[[사과]]", "사과[1] 상자"] {
+    expect attach(word, :eul_reul) == "{word}를"
+  }
+}
