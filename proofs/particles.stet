@@ -181,3 +181,18 @@ pub proof fn digits_after_foreign_word_get_both_forms(
   prove chars_of(word).find_last_where(char => char is not '0'..='9' | ',' | '.') == lead.size - 1
   prove chars_of(word)[..lead.size] == lead
 }
+
+// Brackets that touch a word may hold a footnote mark, which isn't said, or an index, which is.
+pub proof fn footnote_mark_gets_both_forms(
+  word: Str,
+  before: [Char],
+  last: Char,
+  note: [Char],
+  particle: Particle,
+) {
+  require chars_of(word) == before + [last, '['] + note + [']']
+  require not last.is_space() and not is_opening_mark(last) and not is_invisible(last)
+  require every char in note { char != '[' }
+
+  claim attach(word, particle) == word + particle.both
+}

@@ -127,3 +127,25 @@ test "a number that's said on its own keeps its particle, though another comes b
     each("1, 2, ", "1 + ", "1 - ", "점수 : ", "1~2 중 ", "1월 ", "[12:30] ", "1\n", "1\t", "끝. ")
   expect ending("{before}3") == ending("삼")
 }
+
+test "a word with a footnote mark never gets the mark's particle" {
+  word = each("사과", "책", "서울")
+  written = each(word, "‘{word}’", "[{word}]", "{word}(주)", "{word}.", "\u{2068}{word}\u{2069}")
+  for lead_in in lead_ins + ["[공지] "] {
+    for (open, close) in wrappings {
+      for mark in ["[1]", "[2]", "[주 3]", "[주석]", "[1][2]", "[[2]]", "[2](쪽)", "[‘가’]"] {
+        expect is_never_wrong("{lead_in}{open}{written}{mark}{close}", word)
+      }
+    }
+  }
+}
+
+test "a name in brackets keeps its particle, whatever was written before it" {
+  name = each("사과", "검", "전설의 칼", "레벨 2")
+  for lead_in in lead_ins + ["책[1] ", "책[1]\n", "책[1]\u{3000}", "[공지] "] {
+    for (open, close) in wrappings {
+      written = "{lead_in}{open}[{name}]{close}"
+      expect (written, ending(written)) == (written, ending(name))
+    }
+  }
+}
