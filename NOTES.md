@@ -6,8 +6,6 @@ SPEC.md is silent on these, so each is a decision that the owner may want to cha
 - **Which ending sounds are unknown?** Hangul is known, and so is a plain number, which is read the
   Sino-Korean way (3 is 삼). Everything else is unknown, including English words and Chinese
   characters, since their spelling doesn't settle how they're said.
-- **Is a number plain if a bracket parts it from a word?** Yes, so a[3] is read as 삼. That breaks
-  rule 5 for the footnote in 사과[1].
 - **Should `compose` leave old Hangul alone?** It types the modern letters of an old block, so
   가ᄒᆞᆫ becomes 갛ᆞㄴ. It could keep such a block whole instead.
 - **What is a letter?** A key of the standard two-set keyboard. So ㅘ and ㅄ are two letters each,
@@ -48,7 +46,10 @@ SPEC.md is silent on these, so each is a decision that the owner may want to cha
 - Invisible characters are passed over, both at a word's end and before a number. So $5 is unknown
   even with the marks that a localization library puts around the 5.
 - Parentheses after a space, or inside other parentheses, leave the sound unknown. Those around the
-  whole text are read as quotes, and so are square and angle brackets anywhere.
+  whole text are read as quotes, and so are angle brackets anywhere.
+- A `]` is only read past if there's no `[` before it, or if the nearest one starts a word. It does if
+  only opening marks (those that a number may follow, below) and invisible characters part it from
+  white space or the start of the text. So [검] is known, and 사과[1] and a[3] aren't.
 - The closing marks that are read past are `"` `'` `` ` `` ’ ” » 」 』 〉 》 】 `]` `>` and `.` `!` `?` … `~`.
 - A number is unknown before a `"` `'` ’ or ” that closes no quotation, since 27" and 6' end with a
   unit. A straight quote only opens a quotation at the start of a word, so 답:"3" is unknown too.

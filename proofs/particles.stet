@@ -38,6 +38,7 @@ pub proof fn other_last_character_gets_both_forms(word: Str, last: Char, particl
 }
 
 // A point is left out, since it may end a date. A quote that closes nothing may be a number's unit.
+// A ] that may end a footnote mark is left out too.
 pub proof fn closing_mark_keeps_the_particle(
   marked: Str,
   word: Str,
@@ -46,6 +47,7 @@ pub proof fn closing_mark_keeps_the_particle(
 ) {
   require chars_of(marked) == chars_of(word) + [mark]
   require (is_closing_mark(mark) and mark != '.') or is_invisible(mark)
+  require mark != ']' or not is_in_footnote(chars_of(word))
 
   claim if not is_stray_quote(chars_of(word), mark) {
     particle.after(marked) == particle.after(word)

@@ -19,6 +19,7 @@ spec fn sound_behind_marks(text: [Char], has_stray_quote: Bool) -> Ending? {
   }
 
   if last == '.' and last_except(before, is_invisible) is some('0'..='9') { return none }
+  if last == ']' and is_in_footnote(before) { return none }
   if is_closing_mark(last) or is_invisible(last) {
     return sound_behind_marks(before, has_stray_quote or is_stray_quote(before, last))
   }
@@ -44,6 +45,13 @@ spec fn is_stray_quote(before: [Char], mark: Char) -> Bool {
     }
     else => false
   }
+}
+
+// True if a ] after this text may end a footnote mark, because the nearest [ doesn't start a word.
+spec fn is_in_footnote(before: [Char]) -> Bool {
+  at = before.find_last_where(char => char == '[') else return false
+  last_except(before[..at], char => is_invisible(char) or is_opening_mark(char)) is some(char)
+    and not char.is_space()
 }
 
 // This goes by Unicode's numbering, in which ㄹ is the eighth final, and not by the package's
@@ -141,6 +149,23 @@ spec fn digits_sound(digits: [Char]) -> Ending? {
       try ['만', '억', '조', '경', '해'].get(zeros / 4 - 1)
     }
   )
+}
+
+spec fn ends_at_last_bracket(start: Str, text: Str) -> Bool {
+  text.starts_with(start)
+    and chars_of(start).size == suffix_start(chars_of(text), char => char != '[')
+}
+
+// Cutting a text after its last [ doesn't change what a ] would close.
+proof fn bracket_stays_last(start: Str, shorter: Str, text: Str) {
+  require text.starts_with(shorter)
+  claim if ends_at_last_bracket(start, text) and start.size <= shorter.size {
+    ends_at_last_bracket(start, shorter)
+      and is_in_footnote(chars_of(shorter)) == is_in_footnote(chars_of(text))
+  }
+
+  chars_of_prefix(shorter, text)
+  if text.starts_with(start) and start.size <= shorter.size { chars_of_prefix(start, shorter) }
 }
 
 proof fn commas_are_dropped(number: Str, digits: Str) {

@@ -23,10 +23,13 @@ pub fn ending(word: Str) -> Ending? {
   // The sound of an English word is never guessed.
   claim if last_char(word) is none | some('a'..='z' | 'A'..='Z') { result is none }
 
-  var rest = word, may_have_unit = false
+  var rest = word, may_have_unit = false, through_bracket = word
   while pop_char(edit rest) is some(char) {
     invariant rest.size <= word.size and rest == word.bytes[..rest.size]
     invariant sound_behind_marks(chars_of(rest), may_have_unit) == sound_of(chars_of(word))
+    invariant if through_bracket.size < rest.size {
+      ends_at_last_bracket(through_bracket, rest) and not is_in_footnote(chars_of(rest))
+    }
 
     if hangul_ending(char) is some(sound) { return sound }
     if char.is_digit() {
@@ -36,10 +39,18 @@ pub fn ending(word: Str) -> Ending? {
     // 27" ends with 인치, and 6' with 피트.
     if closes_nothing(rest, char) { may_have_unit = true }
 
+    // Each [ is only looked for once, or a long run of ] would take quadratic time.
+    proof bracket_stays_last(through_bracket, rest, word.first_bytes(rest.size + char.utf8_size()))
+    if char == ']' and rest.size < through_bracket.size {
+      through_bracket = try through_opening_bracket(rest)
+    }
+
     // A date such as 2027. 1. 2. ends with an unwritten 일.
     if char == '.' and ends_with_digit(rest) { return none }
     if char == ')' {
-      rest = try said_before_parenthesis(rest)
+      said = try said_before_parenthesis(rest)
+      proof bracket_stays_last(through_bracket, said, rest)
+      rest = said
     } else if not is_silent(char) {
       break
     }

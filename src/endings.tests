@@ -93,3 +93,8 @@ test "a bracket that starts a word, or was never opened, is read as a quote" {
     expect attach(word, :eul_reul) == "{word}를"
   }
 }
+
+test "each ] is judged by its own nearest [, even one in an aside" {
+  expect ending(each("책[1]( [)]", "책[1]]( [)]]", "[책](a[)]", "책(\"[검]")) is none
+  expect ending(each("[책]( [)]", "[책](주)]", "책[1] [검]", "책\t(“\u{2068}[검]")) == :consonant
+}

@@ -1,4 +1,5 @@
-// Tells a quote that closes a quotation from one that may stand for a unit, as in 27" or 6'.
+// Tells a mark that closes a quotation from one that may stand for a unit, as in 27" or 6', or end
+// a footnote mark, as in 사과[1].
 
 part of hangul
 
@@ -30,6 +31,20 @@ table opening_quote(closing: Char) -> Char? {
   '”'  => '“'
   '’'  => '‘'
   else => none
+}
+
+// Takes the text before a ], and returns it up to and including the nearest [, or "" if there's no
+// [. Returns none if that [ doesn't start a word, since it may open a footnote mark or an index.
+fn through_opening_bracket(before: Str) -> Str? {
+  claim (result is none) == is_in_footnote(chars_of(before))
+  claim if result is some(start) { ends_at_last_bracket(start, before) }
+
+  (through_bracket, _) = split_suffix_where(before, char => char != '[')
+  (outside, _) = split_suffix_where(through_bracket, char => {
+    is_opener(char) or unicode.is_default_ignorable(char)
+  })
+
+  if last_char(outside) is some(char) and not char.is_space() { none } else { through_bracket }
 }
 
 fn is_opener(char: Char) -> Bool {
