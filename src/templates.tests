@@ -20,6 +20,20 @@ test "a particle suits all that's written before it" {
   expect fill(`{a}{이/}{이/가}`, [("a", "민준")]) == "민준이가"
 }
 
+test "a value's stray parenthesis doesn't pair with the template's, or with another value's" {
+  expect fill(`안내(대상: {a}{이/가})`, [("a", "민준:)")]) == "안내(대상: 민준:)이(가))"
+  expect fill(`{a}({b}){이/가}`, [("a", "민준"), ("b", "소(")]) == "민준(소()이(가)"
+  expect fill(`{a}{b}{이/가}`, [("a", "책("), ("b", "소)")]) == "책(소)이(가)"
+}
+
+test "parentheses pair within a value, a template or a word, and the rest is read across values" {
+  expect fill(`안내(대상: {a}{이/가})`, [("a", "민준(학교)")]) == "안내(대상: 민준(학교)이)"
+  expect fill(`{a}({b}){이/가}`, [("a", "민준"), ("b", "소")]) == "민준(소)이"
+  expect attach("책(소)", :i_ga) == "책(소)이"
+  expect fill(`{a}{과/와}{은/는}`, [("a", "Tom")]) == "Tom과(와)는"
+  expect fill(`1/{a}{을/를}`, [("a", "2")]) == "1/2을(를)"
+}
+
 test "an empty value doesn't borrow the sound of the word before it" {
   expect fill(`오늘 {a}{이/가} 왔다`, [("a", "")]) == "오늘 이(가) 왔다"
 }
