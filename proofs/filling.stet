@@ -49,6 +49,38 @@ pub proof fn particle_is_as_attached(
   if fill(template, values) returns message { text_decodes(message) }
 }
 
+// A value can't close a parenthesis that it didn't open, whatever was written before it.
+pub proof fn stray_closing_parenthesis_gets_both_forms(
+  longer: Str,
+  template: Str,
+  values: [(Str, Str)],
+  value: Str,
+) {
+  require longer == template + `{a}{이/가}`
+  require values.has(("a", value)) and times_given("a", values) == 1
+  require chars_of(value).last() == ')' and every char in chars_of(value) { char != '(' }
+
+  claim if fill(template, values) returns message {
+    fill(longer, values) == message + value + "이(가)"
+  }
+}
+
+// Nor can the template close one that a value left open.
+pub proof fn stray_opening_parenthesis_gets_both_forms(
+  longer: Str,
+  template: Str,
+  values: [(Str, Str)],
+  value: Str,
+) {
+  require longer == template + `{a}){이/가}`
+  require values.has(("a", value)) and times_given("a", values) == 1
+  require chars_of(value).has('(')
+
+  claim if fill(template, values) returns message {
+    fill(longer, values) == message + value + ")이(가)"
+  }
+}
+
 pub proof fn plain_text_is_copied(longer: Str, template: Str, values: [(Str, Str)], text: Str) {
   require longer == template + text
   require every byte in text.bytes { byte is not '{' | '}' }
