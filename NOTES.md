@@ -13,9 +13,6 @@ SPEC.md is silent on these, so each is a decision that the owner may want to cha
 - **What does a template look like?** `{name}` stands for a value, and `{이/가}` for a particle.
   Only ASCII spaces are ignored inside the braces, so a no-break or full-width one counts as part of
   the name or the particle, which then isn't found.
-- **Should a value's punctuation pair with the template's?** It does, so in `안내(대상: {a}{이/가})`
-  the value `민준:)` closes the aside, and gets the particle of 안내. Reading each value alone would
-  avoid that, but would misread the 2 in `1/{a}`.
 - **Can templates come from strangers?** It's assumed that they can't. `fill` takes seconds for
   40,000 `{이/}` in a row, or as many different names, and four times as long for twice as many.
 
@@ -29,6 +26,7 @@ SPEC.md is silent on these, so each is a decision that the owner may want to cha
 5. A word never gets the wrong particle. If its ending sound is unknown, I'm shown both forms.
 6. What I put into a message appears exactly as I gave it, and a faulty template is refused rather
    than half filled in.
+7. A parenthesis in one value never pairs with one outside that value.
 
 ## Other rules
 - `compose` treats every letter as typed, so 좋아ㅋㅋ becomes 좋앜ㅋ, as it does on a keyboard.
@@ -66,5 +64,8 @@ SPEC.md is silent on these, so each is a decision that the owner may want to cha
   one, and a half-width one is.
 - A number after Hangul is read the Sino-Korean way, even in 아이폰6, since nothing tells that from
   시즌6.
+- In a message, two parentheses only pair if both come from one insertion of a value, or both from
+  the template, which includes a particle's two forms. If finding the sound meets any other pair,
+  both forms are shown. All else is read across values, so `1/{a}` is a fraction.
 - A value's name has to match exactly, including its case.
 - ASCII spaces just inside a template's braces are ignored, as are values that it doesn't name.

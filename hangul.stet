@@ -4,7 +4,9 @@
 pub module
 
 part src/letters, src/syllables, src/decomposing, src/composing, src/initials
-part src/text, src/endings, src/quotes, src/numbers, src/particles, src/templates
+part src/text, src/endings, src/quotes, src/numbers, src/particles
+part src/templates, src/insertions
 part proofs/text, proofs/typing, proofs/sounds, proofs/particles, proofs/messages, proofs/filling
+part proofs/parentheses
 
 must not panic

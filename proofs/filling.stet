@@ -27,6 +27,7 @@ pub proof fn value_appears_as_given(
 }
 
 // A particle in a template, with its forms in either order, is the one that `attach` would add.
+// Only a value with a stray parenthesis can change that, and then only to both forms.
 pub proof fn particle_is_as_attached(
   longer: Str,
   template: Str,
@@ -40,13 +41,19 @@ pub proof fn particle_is_as_attached(
 
   claim if fill(template, values) returns message {
     fill(longer, values) == attach(message, particle)
+      or (fill(longer, values) == message + particle.both and not have_no_strays(values))
   }
 
   spec field = first.bytes + "/" + second
   forms_are_read(particle, first, second)
   field_is_read(field)
   parts_are_joined(template, `{`.bytes + field + `}`)
-  if fill(template, values) returns message { text_decodes(message) }
+  if fill(template, values) returns message and parts_of(template) is some(parts) {
+    text_decodes(message)
+    text_encodes(message)
+    insertions_are_values(parts, values)
+    only_strays_hide_a_sound(chars_of(message), false, insertions_in(parts, values), message)
+  }
 }
 
 // A value can't close a parenthesis that it didn't open, whatever was written before it.
@@ -63,6 +70,24 @@ pub proof fn stray_closing_parenthesis_gets_both_forms(
   claim if fill(template, values) returns message {
     fill(longer, values) == message + value + "이(가)"
   }
+
+  parts_are_joined(template, `{a}{이/가}`)
+  prove parts_of(`{a}{이/가}`) == [Part.value("a".bytes), Part.particle(:i_ga)] by {
+    field_is_read("a")
+    field_is_read("이/가")
+    forms_are_read(:i_ga, "이", "가")
+    parts_are_joined(`{a}`, `{이/가}`)
+  }
+
+  if fill(template, values) returns message and parts_of(template) is some(parts) {
+    spec with_value = parts + [Part.value("a".bytes)]
+    prove message_of(with_value, values) == message.bytes + value
+    prove insertions_in(with_value, values).has((message.size, message.size + value.size))
+    texts_are_joined(message, value)
+    stray_closing_is_split(chars_of(message), chars_of(value), insertions_in(with_value, values))
+    prove message_of(with_value + [Part.particle(:i_ga)], values)
+      == message.bytes + value + "이(가)"
+  }
 }
 
 // Nor can the template close one that a value left open.
@@ -78,6 +103,31 @@ pub proof fn stray_opening_parenthesis_gets_both_forms(
 
   claim if fill(template, values) returns message {
     fill(longer, values) == message + value + ")이(가)"
+  }
+
+  parts_are_joined(template, `{a}){이/가}`)
+  prove parts_of(`{a}){이/가}`)
+      == [Part.value("a".bytes), Part.byte(')'), Part.particle(:i_ga)] by {
+    field_is_read("a")
+    field_is_read("이/가")
+    forms_are_read(:i_ga, "이", "가")
+    parts_are_joined(`{a}`, `){이/가}`)
+  }
+
+  if fill(template, values) returns message and parts_of(template) is some(parts) {
+    spec with_value = parts + [Part.value("a".bytes)]
+    spec closed = with_value + [Part.byte(')')]
+    prove message_of(with_value, values) == message.bytes + value
+    prove message_of(closed, values) == message.bytes + value + ")"
+    prove insertions_in(with_value, values).has((message.size, message.size + value.size))
+    prove insertions_in(closed, values) == insertions_in(with_value, values)
+    texts_are_joined(message, value)
+    utf8_join(message, value)
+    decodings_are_joined(message.bytes + value, ")")
+    stray_opening_is_split(chars_of(message), chars_of(value), insertions_in(closed, values))
+    prove decoded(")") == [')']
+    prove decoded(message_of(closed, values)) == chars_of(message) + chars_of(value) + [')']
+    prove message_of(closed + [Part.particle(:i_ga)], values) == message.bytes + value + ")이(가)"
   }
 }
 

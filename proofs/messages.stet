@@ -70,13 +70,30 @@ spec fn message_of(parts: [Part], values: [(Str, Str)]) -> [u8] {
     } else {
       []
     }
-    :particle(particle) => particle.after_sound(sound_of(decoded(before))).bytes
+    :particle(particle) => {
+      insertions = insertions_in(parts[..parts.size - 1], values)
+      particle.after_sound(sound_with(decoded(before), insertions)).bytes
+    }
   }
+}
+
+// Where each value starts and ends in the message. All the rest is the template's.
+spec fn insertions_in(parts: [Part], values: [(Str, Str)]) -> [(Int, Int)] {
+  part = parts.last() else return []
+  earlier = parts[..parts.size - 1]
+  insertions_in(earlier, values)
+    + if part is :value(_) {
+      [(message_of(earlier, values).size, message_of(parts, values).size)]
+    } else {
+      []
+    }
 }
 
 proof fn literal_is_copied(parts: [Part], bytes: [u8], values: [(Str, Str)]) {
   claim message_of(parts + bytes.map(byte => Part.byte(byte)), values)
     == message_of(parts, values) + bytes
+  claim insertions_in(parts + bytes.map(byte => Part.byte(byte)), values)
+    == insertions_in(parts, values)
 
   if not bytes.is_empty() { literal_is_copied(parts, bytes[..bytes.size - 1], values) }
 }

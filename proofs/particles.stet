@@ -15,7 +15,7 @@ pub proof fn foreign_word_gets_both_forms(word: Str, particle: Particle) {
 
 proof fn foreign_text_has_no_sound(text: [Char], has_stray_quote: Bool) {
   require every char in text { not is_block_or_letter(char) and char is not '0'..='9' }
-  claim sound_behind_marks(text, has_stray_quote) is none
+  claim sound_behind_marks(text, has_stray_quote, []) is none
   decreases text.size
 
   if not text.is_empty() {
@@ -68,9 +68,10 @@ pub proof fn closing_mark_keeps_the_particle(
 }
 
 proof fn stray_quote_only_hides_numbers(text: [Char]) {
-  claim sound_behind_marks(text, true) is none or sound_behind_marks(text, true) == sound_of(text)
+  claim sound_behind_marks(text, true, []) is none
+    or sound_behind_marks(text, true, []) == sound_of(text)
   claim if every char in text { char is not '0'..='9' } {
-    sound_behind_marks(text, true) == sound_of(text)
+    sound_behind_marks(text, true, []) == sound_of(text)
   }
 
   decreases text.size

@@ -5,10 +5,19 @@ part of hangul
 
 import unicode
 
-spec fn sound_of(text: [Char]) -> Ending? { sound_behind_marks(text, false) }
+spec fn sound_of(text: [Char]) -> Ending? { sound_with(text, []) }
+
+// The sound of a message. Each insertion is where a value starts and ends in it, in bytes.
+spec fn sound_with(text: [Char], insertions: [(Int, Int)]) -> Ending? {
+  sound_behind_marks(text, false, insertions)
+}
 
 // The sound of a text that only silent marks and asides follow, which may include a stray quote.
-spec fn sound_behind_marks(text: [Char], has_stray_quote: Bool) -> Ending? {
+spec fn sound_behind_marks(
+  text: [Char],
+  has_stray_quote: Bool,
+  insertions: [(Int, Int)],
+) -> Ending? {
   decreases text.size
 
   last = try text.last()
@@ -21,15 +30,24 @@ spec fn sound_behind_marks(text: [Char], has_stray_quote: Bool) -> Ending? {
   if last == '.' and last_except(before, is_invisible) is some('0'..='9') { return none }
   if last == ']' and is_in_footnote(before) { return none }
   if is_closing_mark(last) or is_invisible(last) {
-    return sound_behind_marks(before, has_stray_quote or is_stray_quote(before, last))
+    return sound_behind_marks(before, has_stray_quote or is_stray_quote(before, last), insertions)
   }
 
   if last != ')' { return none }
 
-  at = try before.find_last_where(char => char is '(' | ')')
-  if before[at] == ')' { return none }
-  sound_behind_marks(if at == 0 { before } else { before[..at] }, has_stray_quote)
+  at = try opening_parenthesis(before, insertions)
+  sound_behind_marks(if at == 0 { before } else { before[..at] }, has_stray_quote, insertions)
 }
+
+// The ( that pairs with a ) after this text. No value may hold one of the two without the other.
+spec fn opening_parenthesis(before: [Char], insertions: [(Int, Int)]) -> Int? {
+  at = try before.find_last_where(char => char is '(' | ')')
+  (opening, closing) = (encoded(before[..at]).size, encoded(before).size)
+  is_split = any insertion in insertions { holds(insertion, opening) != holds(insertion, closing) }
+  if before[at] == ')' or is_split { none } else { at }
+}
+
+spec fn holds(insertion: (Int, Int), at: Int) -> Bool { insertion.0 <= at < insertion.1 }
 
 // True if the mark is a quote that closes no quotation.
 spec fn is_stray_quote(before: [Char], mark: Char) -> Bool {

@@ -41,3 +41,26 @@ spec fn decoded(bytes: [u8]) -> [Char] {
 }
 
 proof fn text_decodes(text: Str) { claim decoded(text) == chars_of(text) }
+
+spec fn encoded(chars: [Char]) -> [u8] { chars.flat_map(char => utf8_of(Int(char))) }
+
+proof fn text_encodes(text: Str) { claim encoded(chars_of(text)) == text.bytes }
+
+proof fn decodings_are_joined(first: [u8], second: [u8]) {
+  require is_utf8(first)
+  claim decoded(first + second) == decoded(first) + decoded(second)
+
+  utf8_chars_join(first, second)
+}
+
+proof fn texts_are_joined(first: Str, second: Str) {
+  claim decoded(first.bytes + second) == chars_of(first) + chars_of(second)
+  claim encoded(chars_of(first)) == first.bytes
+  claim encoded(chars_of(first) + chars_of(second)) == first.bytes + second
+
+  decodings_are_joined(first, second)
+  text_decodes(first)
+  text_decodes(second)
+  text_encodes(first)
+  text_encodes(second)
+}

@@ -23,10 +23,20 @@ pub fn ending(word: Str) -> Ending? {
   // The sound of an English word is never guessed.
   claim if last_char(word) is none | some('a'..='z' | 'A'..='Z') { result is none }
 
+  ending_with(word, insertions: [])
+}
+
+// The same for a message, whose parentheses only pair if they come from the same place.
+fn ending_with(word: Str, insertions: [Insertion]) -> Ending? {
+  proved require are_in_order(insertions)
+  claim terminates
+  claim result == sound_with(chars_of(word), insertions)
+
   var rest = word, may_have_unit = false, through_bracket = word
   while pop_char(edit rest) is some(char) {
     invariant rest.size <= word.size and rest == word.bytes[..rest.size]
-    invariant sound_behind_marks(chars_of(rest), may_have_unit) == sound_of(chars_of(word))
+    invariant sound_behind_marks(chars_of(rest), may_have_unit, insertions)
+      == sound_with(chars_of(word), insertions)
     invariant if through_bracket.size < rest.size {
       ends_at_last_bracket(through_bracket, rest) and not is_in_footnote(chars_of(rest))
     }
@@ -48,7 +58,7 @@ pub fn ending(word: Str) -> Ending? {
     // A date such as 2027. 1. 2. ends with an unwritten 일.
     if char == '.' and ends_with_digit(rest) { return none }
     if char == ')' {
-      said = try said_before_parenthesis(rest)
+      said = try said_before_parenthesis(rest, insertions)
       proof bracket_stays_last(through_bracket, said, rest)
       rest = said
     } else if not is_silent(char) {
@@ -78,9 +88,10 @@ fn is_silent(char: Char) -> Bool {
 // Takes the text up to a closing parenthesis, and returns the part that a particle agrees with.
 // Parentheses that touch a word are an aside to it. After a space they may be an aside or a word of
 // their own, so the space is left to make the sound unknown.
-fn said_before_parenthesis(text: Str) -> Str? {
+fn said_before_parenthesis(text: Str, insertions: [Insertion]) -> Str? {
   spec chars = chars_of(text)
-  claim if chars.find_last_where(char => char is '(' | ')') is some(at) and chars[at] == '(' {
+  proved require are_in_order(insertions)
+  claim if opening_parenthesis(chars, insertions) is some(at) {
     result is some(said) and chars_of(said) == if at == 0 { chars } else { chars[..at] }
   } else {
     result is none
@@ -91,6 +102,9 @@ fn said_before_parenthesis(text: Str) -> Str? {
   (opened, _) = split_suffix_where(text, char => char is not '(' | ')')
   var before = opened
   if pop_char(edit before) != '(' { return none }
+  proof text_encodes(before)
+  proof text_encodes(text)
+  if insertion_at(insertions, before.size) != insertion_at(insertions, text.size) { return none }
   if before.is_empty() { text } else { before }
 }
 

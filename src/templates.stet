@@ -134,10 +134,13 @@ pub fn Template.fill(self, values: [(Str, Str)]) -> Text fails ValueError {
   claim succeeds == has_its_values(parts_in(@pieces), values)
   claim if succeeds { result == message_of(parts_in(@pieces), values) }
 
-  var message = ""
+  var message = "", insertions = List<Insertion>()
   for at, piece in @pieces {
     // The message so far is what the pieces so far stand for.
     invariant message == message_of(parts_in(@pieces[..at]), values)
+    invariant insertions == insertions_in(parts_in(@pieces[..at]), values)
+    invariant are_in_order(insertions)
+    invariant every insertion in insertions { insertion.1 <= message.size }
 
     proof text_decodes(message)
     if piece is :literal(text) {
@@ -146,8 +149,12 @@ pub fn Template.fill(self, values: [(Str, Str)]) -> Text fails ValueError {
 
     match piece {
       :literal(text) => message.add(text)
-      :value(name) => message.add(value_named(name, values))
-      :particle(particle) => message.add(particle.after_sound(ending(message)))
+      :value(name) => {
+        start = message.size
+        message.add(value_named(name, values))
+        insertions.push((start, message.size))
+      }
+      :particle(particle) => message.add(particle.after_sound(ending_with(message, insertions)))
     }
   }
 

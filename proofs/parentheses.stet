@@ -1,0 +1,121 @@
+// Relates the parentheses of a message to those of the values in it.
+
+part of hangul
+
+spec fn is_parenthesis(byte: u8) -> Bool { byte is '(' | ')' }
+
+// True unless the first parenthesis closes, or the last one opens.
+spec fn has_no_stray(value: [u8]) -> Bool {
+  every at in 0..value.size {
+    (value[at] != ')' or value[..at].any(is_parenthesis))
+      and (value[at] != '(' or value[at + 1..].any(is_parenthesis))
+  }
+}
+
+spec fn have_no_strays(values: [(Str, Str)]) -> Bool {
+  every value in values { has_no_stray(value.1) }
+}
+
+spec fn hold_no_strays(insertions: [(Int, Int)], message: [u8]) -> Bool {
+  every insertion in insertions {
+    0 <= insertion.0 <= insertion.1 <= message.size
+      and has_no_stray(message[insertion.0..insertion.1])
+  }
+}
+
+proof fn insertions_are_values(parts: [Part], values: [(Str, Str)]) {
+  claim if have_no_strays(values) {
+    hold_no_strays(insertions_in(parts, values), message_of(parts, values))
+  }
+
+  if not parts.is_empty() { insertions_are_values(parts[..parts.size - 1], values) }
+}
+
+proof fn only_strays_hide_a_sound(
+  text: [Char],
+  has_stray_quote: Bool,
+  insertions: [(Int, Int)],
+  message: [u8],
+) {
+  spec sound = sound_behind_marks(text, has_stray_quote, insertions)
+
+  require encoded(text).is_prefix_of(message)
+
+  claim sound == sound_behind_marks(text, has_stray_quote, [])
+    or (sound is none and not hold_no_strays(insertions, message))
+
+  decreases text.size
+
+  if text.last() is some(last) {
+    spec before = text[..text.size - 1]
+    encoding_is_cut(text, before.size)
+    only_strays_hide_a_sound(before, true, insertions, message)
+    only_strays_hide_a_sound(before, false, insertions, message)
+    if last == ')' and opening_parenthesis(before, []) is some(at) {
+      encoding_is_cut(before, at)
+      only_strays_hide_a_sound(before[..at], has_stray_quote, insertions, message)
+      if hold_no_strays(insertions, message) {
+        encoding_adds_no_parenthesis(before[at + 1..])
+        pair_is_not_split(message, encoded(before[..at]).size, encoded(before).size, insertions)
+      }
+    }
+  }
+}
+
+proof fn pair_is_not_split(message: [u8], opening: Int, closing: Int, insertions: [(Int, Int)]) {
+  require 0 <= opening < closing < message.size
+  require message[opening] == '(' and message[closing] == ')'
+  require every at in opening + 1..closing { not is_parenthesis(message[at]) }
+  require hold_no_strays(insertions, message)
+  claim every insertion in insertions { holds(insertion, opening) == holds(insertion, closing) }
+}
+
+proof fn stray_closing_is_split(start: [Char], value: [Char], insertions: [(Int, Int)]) {
+  spec insertion = (encoded(start).size, encoded(start + value).size)
+
+  require insertions.has(insertion)
+  require value.last() == ')' and every char in value { char != '(' }
+
+  claim sound_with(start + value, insertions) is none
+
+  spec before = start + value[..value.size - 1]
+  encoding_is_cut(start + value, before.size)
+  prove holds(insertion, encoded(before).size)
+  if before.find_last_where(char => char is '(' | ')') is some(at) and before[at] == '(' {
+    prove before[..at] == start[..at]
+    encoding_is_cut(start, at)
+    prove not holds(insertion, encoded(before[..at]).size)
+  }
+
+  prove opening_parenthesis(before, insertions) is none
+}
+
+proof fn stray_opening_is_split(start: [Char], value: [Char], insertions: [(Int, Int)]) {
+  spec before = start + value
+  spec insertion = (encoded(start).size, encoded(before).size)
+
+  require insertions.has(insertion)
+  require value.has('(')
+
+  claim sound_with(before + [')'], insertions) is none
+
+  if before.find_last_where(char => char is '(' | ')') is some(at) {
+    prove before[..at] == start + value[..at - start.size]
+    encoding_is_cut(before, at)
+    prove holds(insertion, encoded(before[..at]).size)
+  }
+
+  prove opening_parenthesis(before, insertions) is none
+}
+
+proof fn encoding_is_cut(chars: [Char], at: Int) {
+  require 0 <= at < chars.size
+  claim encoded(chars) == encoded(chars[..at]) + utf8_of(Int(chars[at])) + encoded(chars[at + 1..])
+
+  prove chars == chars[..at] + [chars[at]] + chars[at + 1..]
+}
+
+proof fn encoding_adds_no_parenthesis(chars: [Char]) {
+  require every char in chars { char is not '(' | ')' }
+  claim every byte in encoded(chars) { not is_parenthesis(byte) }
+}

@@ -1,0 +1,24 @@
+// Tells which parts of a message came from its values, and which from its template.
+
+part of hangul
+
+// Where one insertion of a value starts and ends in a message, in bytes.
+type Insertion = (Int, Int)
+
+spec fn are_in_order(insertions: [(Int, Int)]) -> Bool {
+  every later in 0..insertions.size {
+    insertions[later].0 <= insertions[later].1
+      and every earlier in 0..later { insertions[earlier].1 <= insertions[later].0 }
+  }
+}
+
+// Returns the index of the insertion that holds a byte, or none if the template wrote it.
+fn insertion_at(insertions: [Insertion], at: Size) -> Int? {
+  proved require are_in_order(insertions)
+  claim if result is some(index) { 0 <= index < insertions.size }
+  claim every index in 0..insertions.size { holds(insertions[index], at) == (result == index) }
+
+  index = insertions.partition_point(((_, end)) => end <= at)
+  (start, _) = try insertions.get(index)
+  if start <= at { index } else { none }
+}
