@@ -27,6 +27,8 @@ SPEC.md is silent on these, so each is a decision that the owner may want to cha
 6. What I put into a message appears exactly as I gave it, and a faulty template is refused rather
    than half filled in.
 7. A parenthesis in one value never pairs with one outside that value.
+8. A word or a value of a million characters, whatever they are, gets its particle in well under a
+   second.
 
 ## Other rules
 - `compose` treats every letter as typed, so 좋아ㅋㅋ becomes 좋앜ㅋ, as it does on a keyboard.

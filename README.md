@@ -105,5 +105,5 @@ take spaces, currency signs, invisible characters and composed (NFC) forms from 
 - That inches, feet, prices, dates and fractions never get a wrong particle, which is tried for some
   common ways to write them.
 - Which error a refused template gives, and its position. They're compared with a plain model.
-
-How long a call takes is neither proved nor tested.
+- That a word or a value of a million characters gets its particle within a second, which is timed
+  for the shapes that take the most reading. How long other calls take isn't tested.
