@@ -1,21 +1,5 @@
 # Notes
 
-## Open questions
-SPEC.md is silent on these, so each is a decision that the owner may want to change.
-
-- **Which ending sounds are unknown?** Hangul is known, and so is a plain number, which is read the
-  Sino-Korean way (3 is 삼). Everything else is unknown, including English words and Chinese
-  characters, since their spelling doesn't settle how they're said.
-- **Should `compose` leave old Hangul alone?** It types the modern letters of an old block, so
-  가ᄒᆞᆫ becomes 갛ᆞㄴ. It could keep such a block whole instead.
-- **What is a letter?** A key of the standard two-set keyboard. So ㅘ and ㅄ are two letters each,
-  while ㄲ and ㅐ are one.
-- **What does a template look like?** `{name}` stands for a value, and `{이/가}` for a particle.
-  Only ASCII spaces are ignored inside the braces, so a no-break or full-width one counts as part of
-  the name or the particle, which then isn't found.
-- **Can templates come from strangers?** It's assumed that they can't. `fill` takes seconds for
-  40,000 `{이/}` in a row, or as many different names, and four times as long for twice as many.
-
 ## Rules that must always hold
 1. Every modern syllable, and every word made of them, comes back as itself when I take it apart
    and put it together again.
@@ -31,11 +15,16 @@ SPEC.md is silent on these, so each is a decision that the owner may want to cha
    second.
 
 ## Other rules
+- A letter is a key of the standard two-set keyboard. So ㅘ and ㅄ are two letters each, while ㄲ and
+  ㅐ are one.
 - `compose` treats every letter as typed, so 좋아ㅋㅋ becomes 좋앜ㅋ, as it does on a keyboard.
 - Two lone consonants never join: ㄱㄱ isn't ㄲ, and a lone ㅄ comes out of `compose` and `initials` as
   ㅂㅅ. Two lone vowels do join, so ㅗㅏ is ㅘ.
-- Old Hangul isn't assembled. Its obsolete letters pass through, and the modern ones beside them
-  count as loose letters. `initials` drops the vowel and final of an old block, as of a modern one.
+- `compose` is for modern Hangul. Obsolete letters pass through, and the modern letters of an old
+  block are retyped as loose ones, so 가ᄒᆞᆫ becomes 갛ᆞㄴ. `initials` drops the vowel and final of
+  an old block, as of a modern one.
+- The ending sound of Hangul is known, and so is that of a plain number, which is read the
+  Sino-Korean way (3 is 삼). All others are unknown, including English words and Chinese characters.
 - A word that ends with an obsolete letter, or with the initial of an unfinished NFD block, has an
   unknown sound.
 - Half-width and circled Hangul count as other characters.
@@ -70,4 +59,8 @@ SPEC.md is silent on these, so each is a decision that the owner may want to cha
   the template, which includes a particle's two forms. If finding the sound meets any other pair,
   both forms are shown. All else is read across values, so `1/{a}` is a fraction.
 - A value's name has to match exactly, including its case.
-- ASCII spaces just inside a template's braces are ignored, as are values that it doesn't name.
+- Values that a template doesn't name are ignored.
+- In a template, `{name}` stands for a value, and `{이/가}` for a particle. Only ASCII spaces are
+  ignored inside the braces, so a no-break or full-width one is part of the name or the particle.
+- Templates come from the program's own authors, so a huge one may be slow. Values may come from
+  anyone.

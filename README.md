@@ -41,6 +41,10 @@ In a template, `{name}` is a value, `{을/를}` is a particle with its forms in 
 and `}}` are braces. A particle suits all that's been written before it. A stray brace or an unknown
 pair fails with a `TemplateError`, and a value that's missing or given twice with a `ValueError`.
 
+Two parentheses in a message are only read as a pair if both come from one insertion of a value, or
+both from the template. Any other pair brings both forms, so the nickname `민준:)` can't close the
+template's aside and take another word's particle.
+
 The pairs are 은/는, 이/가, 을/를, 과/와, 아/야, 으로/로, 이나/나, 이랑/랑, 이라/라, 이란/란, 이며/며,
 이든/든, 이야/야, 이여/여, 이다/다, 이에요/예요 and 이었/였. In code they're `:eun_neun`, `:i_ga` and so
 on, as src/particles.stet lists them. Write a longer particle as `{으로/로}부터`. Where another
@@ -52,8 +56,22 @@ in full, since 이어서, 인 and 입니다 suit any word.
 | Hangul | the last block's, or that of a lone letter's name | 책을, 사과를, ㄹ로 |
 | A plain number | that of its Sino-Korean reading | 2를, 3을, 1,000을 |
 | A closing quote, or `.` `!` `?` `…` `~` | that of what comes before | ‘책’을 |
+| A `]` whose nearest `[` starts a word, or that has none | that of what comes before | [검]을 |
 | An aside that touches the word | that of the word | 사과(apple)를 |
-| Anything else | unknown, so both forms are shown | Tom을(를), MP3(으)로, 27"을(를) |
+| Anything else | unknown, so both forms are shown | Tom을(를), MP3(으)로, 27"을(를), iPhone 6을(를), 사과[1]을(를) |
+
+A number isn't plain if only spaces or `.` `:` `/` `'` ’ part it from other digits, a currency sign or
+a letter that isn't Hangul, as in 3 : 32, $ 3 and Level 3.
+
+## Limits
+- A number after Hangul is always read the Sino-Korean way, since nothing tells 아이폰6 from 시즌6. So
+  아이폰6 gets 을, though it's said with 식스. If you know the sound, use `after_sound`.
+- A template has just the form above, and only ASCII spaces are ignored inside its braces. A no-break
+  or full-width space counts as part of the name or the particle, which then isn't found.
+- `compose` is for modern Hangul. It retypes the modern letters of an old block, so 가ᄒᆞᆫ becomes
+  갛ᆞㄴ.
+- Templates should come from your program's own authors, since a huge one may be slow: 40,000 `{이/}`
+  in a row take seconds. Values may come from anyone.
 
 ## What's proved
 Letters and blocks:
@@ -70,12 +88,16 @@ Letters and blocks:
   changes.
 
 Particles:
-- For any text, `ending` follows the table above, with the marks and the rules for numbers and
-  parentheses that NOTES.md gives. `attach` adds the form for that sound, or both if it's unknown.
+- For any text, `ending` follows the table above, with the marks and the rules for numbers,
+  brackets and parentheses that NOTES.md gives. `attach` adds the form for that sound, or both if
+  it's unknown.
 - So a word gets both forms if it has no Hangul and no digit, or if it ends with a foreign letter or
   a symbol such as + or °.
 - A number gets both forms if it's joined to other writing than Hangul (€5, GPT-4), if only spaces
-  part it from a currency sign or other digits ($ 3, 1 000), or if its quote was never opened (27").
+  part it from a currency sign, other digits or a foreign letter ($ 3, 1 000, iPhone 6), or if its
+  quote was never opened (27").
+- A word gets both forms if it ends with square brackets that touch it and hold no other `[`
+  (사과[1]).
 - A word keeps its particle after an invisible character, or an aside that touches it and holds no
   more parentheses. It does after a closing quote too, unless it's a number and the quote may be a
   unit.
@@ -85,14 +107,17 @@ Templates:
   exactly once. Otherwise it fails, and there's no message. The same holds for `Template.parse`
   followed by its `fill`.
 - The message is the template's own text, with each value exactly as it was given under that very
-  name, and each particle as `attach` would add it to what's been written so far.
+  name, and each particle as `attach` would add it to what's been written so far. Only a value with
+  a stray parenthesis can change a particle from that, and only to both forms.
+- A parenthesis in a value never pairs with one outside that insertion of it. If finding the sound
+  meets such a pair, both forms are shown.
 
 No call panics or loops forever.
 
 The proofs of endings and templates compare the code with separate descriptions, in
 proofs/sounds.stet and proofs/messages.stet. They can't show that those are good Korean, so it
-isn't proved that a particle is never wrong: NOTES.md lists numbers that are said another way. They
-take spaces, currency signs, invisible characters and composed (NFC) forms from Stet's Unicode data.
+isn't proved that a particle is never wrong, and 아이폰6's is. They take spaces, letters, accents,
+currency signs, invisible characters and composed (NFC) forms from Stet's Unicode data.
 
 ## What's only tested
 - The tables that the proofs rely on: which letter is which, what each compound is made of, and how
@@ -102,8 +127,10 @@ take spaces, currency signs, invisible characters and composed (NFC) forms from 
   for every syllable, and that a template's particles can be written that way.
 - That a number's last word is the one that ends its full reading, which is tried for 1 to 99
   followed by zeros, up to 24 digits.
-- That inches, feet, prices, dates and fractions never get a wrong particle, which is tried for some
-  common ways to write them.
+- That inches, feet, prices, dates, times, fractions, numbers in foreign names, words with footnote
+  marks and nicknames with parentheses never get a wrong particle, which is tried for some common
+  ways to write them.
+- Which letters count as Hangul before a number, which is compared with Unicode's data.
 - Which error a refused template gives, and its position. They're compared with a plain model.
 - That a word or a value of a million characters gets its particle within a second, which is timed
   for the shapes that take the most reading. How long other calls take isn't tested.
