@@ -48,7 +48,6 @@ proof fn only_strays_hide_a_sound(
 
   if text.last() is some(last) {
     spec before = text[..text.size - 1]
-    encoding_is_cut(text, before.size)
     only_strays_hide_a_sound(before, true, insertions, message)
     only_strays_hide_a_sound(before, false, insertions, message)
     if last == ')' and opening_parenthesis(before, []) is some(at) {
@@ -79,15 +78,9 @@ proof fn stray_closing_is_split(start: [Char], value: [Char], insertions: [(Int,
   claim sound_with(start + value, insertions) is none
 
   spec before = start + value[..value.size - 1]
-  encoding_is_cut(start + value, before.size)
-  prove holds(insertion, encoded(before).size)
   if before.find_last_where(char => char is '(' | ')') is some(at) and before[at] == '(' {
-    prove before[..at] == start[..at]
     encoding_is_cut(start, at)
-    prove not holds(insertion, encoded(before[..at]).size)
   }
-
-  prove opening_parenthesis(before, insertions) is none
 }
 
 proof fn stray_opening_is_split(start: [Char], value: [Char], insertions: [(Int, Int)]) {
@@ -102,17 +95,12 @@ proof fn stray_opening_is_split(start: [Char], value: [Char], insertions: [(Int,
   if before.find_last_where(char => char is '(' | ')') is some(at) {
     prove before[..at] == start + value[..at - start.size]
     encoding_is_cut(before, at)
-    prove holds(insertion, encoded(before[..at]).size)
   }
-
-  prove opening_parenthesis(before, insertions) is none
 }
 
 proof fn encoding_is_cut(chars: [Char], at: Int) {
   require 0 <= at < chars.size
   claim encoded(chars) == encoded(chars[..at]) + utf8_of(Int(chars[at])) + encoded(chars[at + 1..])
-
-  prove chars == chars[..at] + [chars[at]] + chars[at + 1..]
 }
 
 proof fn encoding_adds_no_parenthesis(chars: [Char]) {

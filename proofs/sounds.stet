@@ -182,7 +182,6 @@ proof fn bracket_stays_last(start: Str, shorter: Str, text: Str) {
       and is_in_footnote(chars_of(shorter)) == is_in_footnote(chars_of(text))
   }
 
-  chars_of_prefix(shorter, text)
   if text.starts_with(start) and start.size <= shorter.size { chars_of_prefix(start, shorter) }
 }
 

@@ -49,8 +49,6 @@ proof fn text_encodes(text: Str) { claim encoded(chars_of(text)) == text.bytes }
 proof fn decodings_are_joined(first: [u8], second: [u8]) {
   require is_utf8(first)
   claim decoded(first + second) == decoded(first) + decoded(second)
-
-  utf8_chars_join(first, second)
 }
 
 proof fn texts_are_joined(first: Str, second: Str) {
@@ -58,9 +56,6 @@ proof fn texts_are_joined(first: Str, second: Str) {
   claim encoded(chars_of(first)) == first.bytes
   claim encoded(chars_of(first) + chars_of(second)) == first.bytes + second
 
-  decodings_are_joined(first, second)
   text_decodes(first)
-  text_decodes(second)
   text_encodes(first)
-  text_encodes(second)
 }
