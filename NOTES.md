@@ -13,6 +13,14 @@
 7. A parenthesis in one value never pairs with one outside that value.
 8. A word or a value of a million characters, whatever they are, gets its particle in well under a
    second.
+9. While I type a name, it's found after every key. One more key never brings in a name that was
+   missed before it.
+10. A result's three pieces, joined, are the name exactly as I gave it, and no cut falls inside a
+    modern block.
+11. A search of a list returns just the names that are found when asked about alone, each once, with
+    the same pieces.
+12. No query or name is refused. With a query of up to 20 keys, a search of 100,000 names of 20
+    characters takes well under a second, and so does one of a name of a million characters.
 
 ## Other rules
 - A letter is a key of the standard two-set keyboard. So ㅘ and ㅄ are two letters each, while ㄲ and
@@ -64,3 +72,13 @@
   ignored inside the braces, so a no-break or full-width one is part of the name or the particle.
 - Templates come from the program's own authors, so a huge one may be slow. Values may come from
   anyone.
+- In a search, white space is Unicode's, so it includes the no-break and full-width spaces. Invisible
+  characters such as the zero-width space aren't white space, and have to be matched.
+- Punctuation is Unicode's category P. So a match after `_`, `-`, `·` or `(` ranks as one after
+  punctuation, and a match after a symbol such as `+`, `~` or `<` doesn't.
+- A block in a name may be half decomposed, as 가 followed by the NFD final ㄱ is. That's one character
+  too. Lone letters as a keyboard types them (ㄱㅏ) are a character each.
+- A lone compound in a name, such as ㅄ or ㅘ, isn't a block. It takes both of its keys, unless it
+  ends the match.
+- An old block in a name is read as its composed (NFC) form would be, a character at a time. An
+  obsolete vowel in a query doesn't count as a vowel.
