@@ -1,11 +1,12 @@
-// Assembles Korean letters into syllable blocks, takes them apart again, and picks the particle
-// form that suits the word before it.
+// Assembles Korean letters into syllable blocks, takes them apart again, picks the particle form
+// that suits the word before it, and searches names as a query is typed.
 
 pub module
 
 part src/letters, src/syllables, src/decomposing, src/composing, src/initials
 part src/text, src/endings, src/quotes, src/numbers, src/particles
 part src/templates, src/insertions
+part src/matching, src/searching
 part proofs/text, proofs/typing, proofs/sounds, proofs/particles, proofs/messages, proofs/filling
 part proofs/parentheses
 
