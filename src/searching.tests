@@ -1,4 +1,5 @@
 import unicode
+import ./search_model { model_match }
 
 fn with_bars(pieces: Highlight) -> Text { "{pieces.before}|{pieces.matched}|{pieces.after}" }
 
@@ -83,4 +84,65 @@ test "accents and old blocks are read a character at a time" {
   expect shown("caf\u{e9}", "Cafe\u{301}") is none
   expect shown("ㅎ", "\u{1112}\u{119e}\u{11ab}") == "|\u{1112}|\u{119e}\u{11ab}"
   expect shown("ㅎㄱ", "\u{1112}\u{119e}\u{11ab}글") is none
+}
+
+test "of a name's matches, the best is shown, and of equals the earliest" {
+  expect shown("산", "부산 산성") == "부산 |산|성"
+  expect shown("산", "사남 부산") == "사남 부|산|"
+  expect shown("ㄴ", "바나나") == "바|나|나"
+  expect shown("ㅅ", " 산 산") == " |산| 산"
+}
+
+test "a match ranks higher after white space or punctuation, but not after a symbol" {
+  mark = each(" ", "\u{3000}", "_", "-", "(", ")", "“", "”", "·")
+  symbol = each("+", "~", "<", "$", "\u{200b}")
+  expect shown("산", "부산{symbol}산{mark}산") == "부산{symbol}산{mark}|산|"
+}
+
+// These share their keys, so that random queries often match, and in several places.
+const name_parts = "고곡과곿가시ㄱㅅㄳㅗㅏㅘ\u{1100}\u{1169}\u{11a8}\u{119e}aA (+".char_list()
+const query_parts = "ㄱㅅㅗㅏ고\u{1100}A (".char_list()
+
+type NamePicks = List<u8> where it.size <= 12
+type QueryPicks = List<u8> where it.size <= 4
+
+fn picked(parts: [Char], picks: [u8]) -> Text {
+  Text.from_chars(picks.map(pick => parts[Int(pick) % parts.size]))
+}
+
+// Returns every text of up to `size` of these parts.
+fn all_texts(parts: [Char], size: Int) -> List<Text> {
+  if size == 0 { return [""] }
+  [""] + all_texts(parts, size - 1).flat_map(start => parts.map(last => "{start}{last}"))
+}
+
+fn expect_as_modeled(query: Str, name: Str) {
+  expect (query, name, shown(query, name)) == (query, name, model_match(query, name)?.1)
+}
+
+test "every short query and name match a plain model" {
+  queries = all_texts("ㄱㅅㅗㅏ".char_list(), 3)
+  for name in all_texts(name_parts, 2) {
+    for query in queries { expect_as_modeled(query, name) }
+  }
+}
+
+test "every short name's best match is a plain model's" {
+  query = each("ㄱ", "고", "곡", "ㄱㄱ")
+  for name in all_texts("고곡ㄱ (".char_list(), 4) { expect_as_modeled(query, name) }
+}
+
+test "a query that's made from the name matches a plain model" (picks: NamePicks, kept: u64) {
+  name = picked(name_parts, picks)
+
+  // Each bit of `kept` says whether a key is typed, which gives initials and near misses.
+  var typed = ""
+  for at, key in decompose(name).char_list() {
+    if ((kept >> at) & 1) == 1 { typed.push_char(key) }
+    expect_as_modeled(compose(typed), name)
+  }
+}
+
+test "any query matches a plain model" (query: QueryPicks, name: NamePicks) {
+  expect_as_modeled(picked(query_parts, query), picked(name_parts, name))
 }

@@ -1,0 +1,56 @@
+// Ranks matches, and picks a name's best.
+
+part of hangul
+
+import unicode
+
+// Where a match is in its name, from best to worst.
+type Place = whole_name | start_of_name | start_of_word | elsewhere
+
+// The matched part is `start..end` of the name's Chars.
+type Match { start: Size, end: Size, is_full: Bool, place: Place }
+
+// A better match has a lower rank. Every full match comes before every other.
+fn Match.rank(self) -> Int {
+  Int(@place) + if @is_full { 0 } else { Place.all.size }
+}
+
+// Returns the match with the lowest rank, and of equals the earliest.
+fn best_match(query: [Keystroke], name: [Char]) -> Match? {
+  // All names tie for a query with no keys.
+  if query.is_empty() {
+    return Match { start: 0, end: 0, is_full: true, place: :start_of_name }
+  }
+
+  characters = characters_of(name)
+  var best: Match? = none
+  for first in 0..characters.size {
+    found = match_at(first, query, name, characters) else continue
+    if best is some(earlier) and earlier.rank() <= found.rank() { continue }
+    best = found
+  }
+
+  best
+}
+
+// Returns the match that starts at `characters[first]`, if there is one.
+fn match_at(first: Size, query: [Keystroke], name: [Char], characters: [Character]) -> Match? {
+  run = try run_from(characters[first..], query)
+  start = characters[first].start
+  place: Place = if run.size == characters.size {
+    :whole_name
+  } else if first == 0 {
+    :start_of_name
+  } else if name[..start].last() is some(previous) and parts_words(previous) {
+    :start_of_word
+  } else {
+    :elsewhere
+  }
+
+  Match { start, end: characters[first + run.size - 1].end, is_full: run.is_full, place }
+}
+
+fn parts_words(char: Char) -> Bool {
+  // The labels of Unicode's seven kinds of punctuation all start with P.
+  char.is_space() or unicode.category(char).label.starts_with("P")
+}
