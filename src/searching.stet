@@ -5,6 +5,25 @@ part of hangul
 // A name, cut around the part that a query matched. Joined, the pieces are the name again.
 pub data Highlight { before: Text, matched: Text, after: Text }
 
+// A name that a search found. Its position in the list counts from 0.
+pub data Hit { position: Size, highlight: Highlight }
+
+// Returns the names that `highlight` finds, best first. Matches whose characters were all typed in
+// full come before the others. Within each group, those that cover the whole name come first, then
+// those that start it, then those after white space or punctuation. Ties keep the list's order.
+pub fn search(query: Str, names: [Text]) -> List<Hit> {
+  keys = search_keys(query.char_list())
+  var matches = List<(Size, Match)>()
+  for position, name in names {
+    if best_match(keys, name.char_list()) is some(found) { matches.push((position, found)) }
+  }
+
+  matches.sort_by_int(((_, found)) => found.rank())
+  matches.map(((position, found)) => {
+    Hit { position, highlight: cut_around(names[position].char_list(), found) }
+  })
+}
+
 // Returns the name cut around its best match, or none if the query doesn't find it.
 //
 // The query is read as the keys that type it, so its last block may be half typed, and any block

@@ -99,6 +99,37 @@ test "a match ranks higher after white space or punctuation, but not after a sym
   expect shown("산", "부산{symbol}산{mark}산") == "부산{symbol}산{mark}|산|"
 }
 
+fn positions(query: Str, names: [Text]) -> List<Size> {
+  search(query, names).map(hit => hit.position)
+}
+
+fn listed(query: Str, names: [Text]) -> List<(Size, Text)> {
+  search(query, names).map(hit => (hit.position, with_bars(hit.highlight)))
+}
+
+test "full matches come first, then the order is by place, and ties keep the list's order" {
+  expect positions("성", ["서울", "화성", "성남", "부산", "수원 성곽", "성", "성수"])
+    == [5, 2, 6, 4, 1, 0]
+  expect positions("ㅇㅅ", ["독일식", "총신대입구(이수)", "용산역", "일산", "일산"])
+    == [3, 4, 2, 1, 0]
+}
+
+test "white space at a name's ends doesn't change its place" {
+  expect positions("성", ["화성", "(성)", " 성남", " 성 ", "성"]) == [3, 4, 2, 1, 0]
+}
+
+test "a decomposed name ranks like its composed form" {
+  names: List<Text> = ["서울", "화성", "성남", "수원 성곽", "성"]
+  expect positions("성", names + names.map(name => unicode.nfd(name)))
+    == [4, 9, 2, 7, 3, 8, 1, 6, 0, 5]
+}
+
+test "a query with no keys finds every name, in the list's order" {
+  expect listed(each("", "  "), ["가", "", "나"]) == [(0, "||가"), (1, "||"), (2, "||나")]
+  expect listed("ㄱ", ["가", "", "나"]) == [(0, "|가|")]
+  expect listed(each("ㄱ", ""), []) == []
+}
+
 // These share their keys, so that random queries often match, and in several places.
 const name_parts = "고곡과곿가시ㄱㅅㄳㅗㅏㅘ\u{1100}\u{1169}\u{11a8}\u{119e}aA (+".char_list()
 const query_parts = "ㄱㅅㅗㅏ고\u{1100}A (".char_list()
@@ -145,4 +176,15 @@ test "a query that's made from the name matches a plain model" (picks: NamePicks
 
 test "any query matches a plain model" (query: QueryPicks, name: NamePicks) {
   expect_as_modeled(picked(query_parts, query), picked(name_parts, name))
+}
+
+test "a list's results are a plain model's, in its order" {
+  names = all_texts("고곡ㄱ (".char_list(), 3)
+  query = each("", "ㄱ", "고", "곡", "ㄱㄱ", "ㄱ고", "(")
+  var expected = List<(Int, Size, Text)>()
+  for position, name in names {
+    if model_match(query, name) is some((rank, pieces)) { expected.push((rank, position, pieces)) }
+  }
+
+  expect listed(query, names) == expected.sorted().map(((_, at, pieces)) => (at, pieces))
 }
