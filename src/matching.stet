@@ -18,8 +18,13 @@ fn search_keys(chars: [Char]) -> List<Keystroke> {
 
 // Returns a name's characters, apart from its white space.
 fn characters_of(name: [Char]) -> List<Character> {
+  claim lie_in(result, name)
+
   var characters = List<Character>(), start = 0
   while start < name.size {
+    invariant may_cut(name, start) and lie_in(characters, name)
+    invariant every character in characters { character.end <= start }
+
     end = start + character_size(name[start..])
     keys = search_keys(name[start..end])
     if not keys.is_empty() { characters.push(Character { start, end, keys }) }
@@ -47,6 +52,8 @@ type Run { size: Size, is_full: Bool }
 // Returns the run that starts at the first of these characters, if there is one. There can't be
 // two, since a block takes more than its opening consonant just when the query goes on to a vowel.
 fn run_from(characters: [Character], query: [Keystroke]) -> Run? {
+  claim if result is some(run) { 1 <= run.size <= characters.size }
+
   var rest = query, is_full = true
   for at, character in characters {
     keys = character.keys

@@ -17,6 +17,8 @@ fn Match.rank(self) -> Int {
 
 // Returns the match with the lowest rank, and of equals the earliest.
 fn best_match(query: [Keystroke], name: [Char]) -> Match? {
+  claim if result is some(found) { may_cut_around(name, found.start, found.end) }
+
   // All names tie for a query with no keys.
   if query.is_empty() {
     return Match { start: 0, end: 0, is_full: true, place: :start_of_name }
@@ -25,6 +27,8 @@ fn best_match(query: [Keystroke], name: [Char]) -> Match? {
   characters = characters_of(name)
   var best: Match? = none
   for first in 0..characters.size {
+    invariant if best is some(found) { may_cut_around(name, found.start, found.end) }
+
     found = match_at(first, query, name, characters) else continue
     if best is some(earlier) and earlier.rank() <= found.rank() { continue }
     best = found
@@ -35,6 +39,9 @@ fn best_match(query: [Keystroke], name: [Char]) -> Match? {
 
 // Returns the match that starts at `characters[first]`, if there is one.
 fn match_at(first: Size, query: [Keystroke], name: [Char], characters: [Character]) -> Match? {
+  proved require first < characters.size and lie_in(characters, name)
+  claim if result is some(found) { may_cut_around(name, found.start, found.end) }
+
   run = try run_from(characters[first..], query)
   start = characters[first].start
   place: Place = if run.size == characters.size {
