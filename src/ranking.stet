@@ -19,6 +19,14 @@ fn Match.rank(self) -> Int {
 fn best_match(query: [Keystroke], name: [Char]) -> Match? {
   claim if result is some(found) { may_cut_around(name, found.start, found.end) }
 
+  // No match beats the result, and none that ties with it starts earlier.
+  spec all = characters_of(name)
+  claim if not query.is_empty() {
+    every first in 0..all.size { is_no_worse(result, match_at(first, query, name, all)) }
+      and (result is none
+        or any first in 0..all.size { result == match_at(first, query, name, all) })
+  }
+
   // All names tie for a query with no keys.
   if query.is_empty() {
     return Match { start: 0, end: 0, is_full: true, place: :start_of_name }
@@ -28,6 +36,9 @@ fn best_match(query: [Keystroke], name: [Char]) -> Match? {
   var best: Match? = none
   for first in 0..characters.size {
     invariant if best is some(found) { may_cut_around(name, found.start, found.end) }
+    invariant every done in 0..first { is_no_worse(best, match_at(done, query, name, characters)) }
+    invariant best is none
+      or any done in 0..first { best == match_at(done, query, name, characters) }
 
     found = match_at(first, query, name, characters) else continue
     if best is some(earlier) and earlier.rank() <= found.rank() { continue }
@@ -35,6 +46,12 @@ fn best_match(query: [Keystroke], name: [Char]) -> Match? {
   }
 
   best
+}
+
+spec fn is_no_worse(best: Match?, other: Match?) -> Bool {
+  rival = other else return true
+  found = best else return false
+  found.rank() < rival.rank() or (found.rank() == rival.rank() and found.start <= rival.start)
 }
 
 // Returns the match that starts at `characters[first]`, if there is one.

@@ -14,11 +14,37 @@ pub data Hit { position: Size, highlight: Highlight }
 pub fn search(query: Str, names: [Text]) -> List<Hit> {
   claim terminates
 
+  // The hits are just the names that are found alone, each once, with the same pieces.
+  claim every hit in result {
+    hit.position < names.size and highlight(query, names[hit.position]) == hit.highlight
+  }
+
+  claim every position, name in names {
+    highlight(query, name) is none or any hit in result { hit.position == position }
+  }
+
+  claim result.all_distinct(hit => hit.position)
+
+  // They're in order of rank, and then of position.
+  claim every later in 0..result.size {
+    every earlier in 0..later {
+      is_listed_before(query, names, result[earlier].position, result[later].position)
+    }
+  }
+
   keys = search_keys(query.char_list())
   var matches = List<(Size, Match)>()
   for position, name in names {
     invariant every (at, found) in matches {
-      at < position and may_cut_around(chars_of(names[at]), found.start, found.end)
+      at < position and best_match(keys, chars_of(names[at])) == found
+    }
+
+    invariant every at in 0..position {
+      best_match(keys, chars_of(names[at])) is none or any entry in matches { entry.0 == at }
+    }
+
+    invariant every later in 0..matches.size {
+      every earlier in 0..later { matches[earlier].0 < matches[later].0 }
     }
 
     if best_match(keys, name.char_list()) is some(found) { matches.push((position, found)) }
@@ -28,6 +54,14 @@ pub fn search(query: Str, names: [Text]) -> List<Hit> {
   matches.map(((position, found)) => {
     Hit { position, highlight: cut_around(names[position].char_list(), found) }
   })
+}
+
+spec fn is_listed_before(query: Str, names: [Text], earlier: Int, later: Int) -> Bool {
+  if not (0 <= earlier < names.size and 0 <= later < names.size) { return false }
+  keys = search_keys(chars_of(query))
+  first = best_match(keys, chars_of(names[earlier])) else return false
+  second = best_match(keys, chars_of(names[later])) else return false
+  first.rank() < second.rank() or (first.rank() == second.rank() and earlier < later)
 }
 
 // Returns the name cut around its best match, or none if the query doesn't find it.
