@@ -8,6 +8,6 @@ part src/text, src/endings, src/quotes, src/numbers, src/particles
 part src/templates, src/insertions
 part src/matching, src/ranking, src/searching
 part proofs/text, proofs/typing, proofs/sounds, proofs/particles, proofs/messages, proofs/filling
-part proofs/parentheses, proofs/cuts
+part proofs/parentheses, proofs/cuts, proofs/finding
 
 must not panic

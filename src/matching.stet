@@ -8,8 +8,14 @@ type Character { start: Size, end: Size, keys: List<Keystroke> }
 
 // The keys that a search compares. They leave out white space, and have A to Z in lower case.
 fn search_keys(chars: [Char]) -> List<Keystroke> {
+  claim result == searched(keys_for(chars))
+
   var keys = List<Keystroke>()
-  for char in chars {
+  for at, char in chars {
+    invariant keys == searched(keys_for(chars[..at]))
+
+    proof char_is_searched(char)
+    proof searched_keys_are_joined(chars[..at], [char])
     if not char.is_space() { push_keys(edit keys, char.lower_ascii()) }
   }
 
@@ -19,14 +25,17 @@ fn search_keys(chars: [Char]) -> List<Keystroke> {
 // Returns a name's characters, apart from its white space.
 fn characters_of(name: [Char]) -> List<Character> {
   claim lie_in(result, name)
+  claim all_keys(result) == searched(keys_for(name))
 
   var characters = List<Character>(), start = 0
   while start < name.size {
     invariant may_cut(name, start) and lie_in(characters, name)
     invariant every character in characters { character.end <= start }
+    invariant all_keys(characters) == searched(keys_for(name[..start]))
 
     end = start + character_size(name[start..])
     keys = search_keys(name[start..end])
+    proof searched_keys_are_joined(name[..start], name[start..end])
     if not keys.is_empty() { characters.push(Character { start, end, keys }) }
     start = end
   }
@@ -52,10 +61,13 @@ type Run { size: Size, is_full: Bool }
 // Returns the run that starts at the first of these characters, if there is one. There can't be
 // two, since a block takes more than its opening consonant just when the query goes on to a vowel.
 fn run_from(characters: [Character], query: [Keystroke]) -> Run? {
+  claim (result is not none) == uses_up(characters, query)
   claim if result is some(run) { 1 <= run.size <= characters.size }
 
   var rest = query, is_full = true
   for at, character in characters {
+    invariant uses_up(characters[at..], rest) == uses_up(characters, query)
+
     keys = character.keys
     if keys.starts_with(rest) {
       return Run { size: at + 1, is_full: is_full and rest.size == keys.size }

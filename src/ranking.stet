@@ -17,6 +17,8 @@ fn Match.rank(self) -> Int {
 
 // Returns the match with the lowest rank, and of equals the earliest.
 fn best_match(query: [Keystroke], name: [Char]) -> Match? {
+  claim (result is not none) == is_found(characters_of(name), query)
+  claim if query.is_prefix_of(searched(keys_for(name))) { result is not none }
   claim if result is some(found) { may_cut_around(name, found.start, found.end) }
 
   // No match beats the result, and none that ties with it starts earlier.
@@ -33,6 +35,7 @@ fn best_match(query: [Keystroke], name: [Char]) -> Match? {
   }
 
   characters = characters_of(name)
+  proof own_keys_are_used_up(characters, query)
   var best: Match? = none
   for first in 0..characters.size {
     invariant if best is some(found) { may_cut_around(name, found.start, found.end) }
@@ -57,6 +60,7 @@ spec fn is_no_worse(best: Match?, other: Match?) -> Bool {
 // Returns the match that starts at `characters[first]`, if there is one.
 fn match_at(first: Size, query: [Keystroke], name: [Char], characters: [Character]) -> Match? {
   proved require first < characters.size and lie_in(characters, name)
+  claim (result is not none) == uses_up(characters[first..], query)
   claim if result is some(found) { may_cut_around(name, found.start, found.end) }
 
   run = try run_from(characters[first..], query)

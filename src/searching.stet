@@ -72,6 +72,9 @@ spec fn is_listed_before(query: Str, names: [Text], earlier: Int, later: Int) ->
 // it in `after`.
 pub fn highlight(query: Str, name: Str) -> Highlight? {
   claim terminates
+  claim (result is not none)
+    == is_found(characters_of(chars_of(name)), searched(keys_for(chars_of(query))))
+
   claim if result is some(pieces) { is_cleanly_cut(pieces, chars_of(name)) }
 
   chars = name.char_list()
