@@ -37,16 +37,11 @@ proof fn char_is_searched(char: Char) {
     == if char.is_space() { [] } else { char_keys(char.lower_ascii()) }
 }
 
-proof fn searched_keys_are_joined(first: [Char], second: [Char]) {
-  claim searched(keys_for(first + second)) == searched(keys_for(first)) + searched(keys_for(second))
-}
-
 proof fn own_keys_are_used_up(characters: [Character], query: [Keystroke]) {
   require not query.is_empty()
   claim if query.is_prefix_of(all_keys(characters)) { uses_up(characters, query) }
 
   if characters.first() is some(character) and query.size > character.keys.size {
-    prove all_keys(characters) == character.keys + all_keys(characters[1..])
     own_keys_are_used_up(characters[1..], query[character.keys.size..])
   }
 }
@@ -57,7 +52,6 @@ proof fn fewer_keys_are_used_up(characters: [Character], query: [Keystroke], mor
 
   if characters.first() is some(character) and not query.is_prefix_of(character.keys) {
     spec taken = if character.keys.is_prefix_of(query) { character.keys.size } else { 1 }
-    prove (query + more)[taken..] == query[taken..] + more
     fewer_keys_are_used_up(characters[1..], query[taken..], more)
   }
 }
@@ -81,7 +75,6 @@ proof fn first_keys_are_searched_first(name: [Char], so_far: [Char]) {
   spec keys = keys_for(name)
   spec done = keys[..so_far.size]
   keys_are_on_keyboard(name)
-  prove so_far == done.map(key => key.char())
   keys_read_back(done)
   prove searched(keys) == searched(done) + searched(keys[done.size..])
 }
@@ -92,7 +85,6 @@ pub proof fn name_is_found_while_typed(name: Str, keys_so_far: Str) {
 
   claim highlight(compose(keys_so_far), name) is not none
 
-  chars_of_prefix(keys_so_far, decompose(name))
   first_keys_are_searched_first(chars_of(name), chars_of(keys_so_far))
   composing_keeps_keys(keys_so_far)
 }
@@ -104,8 +96,6 @@ pub proof fn more_keys_find_no_more(name: Str, query: Str, more: Str, longer: St
 
   claim highlight(longer, name) is none and highlight(compose(longer), name) is none
 
-  chars_of_joined(query, more, longer)
-  searched_keys_are_joined(chars_of(query), chars_of(more))
   composing_keeps_keys(longer)
   fewer_keys_are_found(
     characters_of(chars_of(name)),

@@ -15,7 +15,6 @@ fn search_keys(chars: [Char]) -> List<Keystroke> {
     invariant keys == searched(keys_for(chars[..at]))
 
     proof char_is_searched(char)
-    proof searched_keys_are_joined(chars[..at], [char])
     if not char.is_space() { push_keys(edit keys, char.lower_ascii()) }
   }
 
@@ -35,7 +34,6 @@ fn characters_of(name: [Char]) -> List<Character> {
 
     end = start + character_size(name[start..])
     keys = search_keys(name[start..end])
-    proof searched_keys_are_joined(name[..start], name[start..end])
     if not keys.is_empty() { characters.push(Character { start, end, keys }) }
     start = end
   }

@@ -38,7 +38,6 @@ fn best_match(query: [Keystroke], name: [Char]) -> Match? {
   proof own_keys_are_used_up(characters, query)
   var best: Match? = none
   for first in 0..characters.size {
-    invariant if best is some(found) { may_cut_around(name, found.start, found.end) }
     invariant every done in 0..first { is_no_worse(best, match_at(done, query, name, characters)) }
     invariant best is none
       or any done in 0..first { best == match_at(done, query, name, characters) }
