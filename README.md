@@ -1,6 +1,7 @@
 # hangul
-A Stet package that assembles Korean letters into syllable blocks, takes them apart again, and picks
-the particle form that suits the word before it. It uses no ports.
+A Stet package that assembles Korean letters into syllable blocks, takes them apart again, picks the
+particle form that suits the word before it, and searches names as a query is typed. It uses no
+ports.
 
 Add it to your project with `stet add PATH/TO/THIS/FOLDER korean/hangul`, and then:
 
@@ -18,6 +19,12 @@ fn main() {
   sent = `{who}{이/가} ‘{what}’{을/를} 보냈습니다.`
   Console.print(hangul.fill(sent, [("who", "민준"), ("what", "사과")]))  // 민준이 ‘사과’를 보냈습니다.
   Console.print(hangul.fill(sent, [("who", "Tom"), ("what", "3")]))  // Tom이(가) ‘3’을 보냈습니다.
+
+  // This prints 2 |압구|정, and then 0 홍대|입구|.
+  for hit in hangul.search("ㅇㄱ", ["홍대입구", "서울", "압구정"]) {
+    name = hit.highlight
+    Console.print("{hit.position} {name.before}|{name.matched}|{name.after}")
+  }
 }
 ```
 
@@ -33,6 +40,8 @@ demo/main.stet is a longer example, which searches a list as a name is typed.
 | `attach(word, particle)` | The word with its particle. `particle.after(word)` is the particle alone. |
 | `particle.after_sound(ending)` | The form for a sound that you know and the package doesn't, such as an English name's. |
 | `fill(template, values)` | The finished message. `Template.parse(text)` checks a template early, and has its own `fill(values)`. |
+| `search(query, names)` | The names that the query finds, best first. Each `Hit` has the name's `position` in the list, from 0, and its `highlight`. |
+| `highlight(query, name)` | One name cut into `before`, `matched` and `after`, or none if the query doesn't find it. |
 
 Characters that aren't modern Hangul pass through, and decomposed (NFD) Hangul is understood.
 
@@ -63,7 +72,37 @@ in full, since 이어서, 인 and 입니다 suit any word.
 A number isn't plain if only spaces or `.` `:` `/` `'` ’ part it from other digits, a currency sign or
 a letter that isn't Hangul, as in 3 : 32, $ 3 and Level 3.
 
+## Searching
+A query is read as the keys that type it, however the keyboard joined them, so 잇ㅅ is ㅇㅣㅅㅅ. White
+space is ignored in the query and the name, and A to Z match in either case. No query or name is
+refused.
+
+A match is an unbroken run of the name's characters, anywhere in it, that uses up the query's keys in
+order. A decomposed (NFD) block is one character. Each character takes all of its own keys, except
+that:
+- A block may take just its opening consonant, unless the query's next key is a vowel. So ㅊㅅ, 김ㅊㅅ
+  and ㄱ철ㅅ find 김철수, but ㄱㅅ and 기철 don't.
+- The last character may take just its first keys, since it may be half typed. So 성 finds 서울.
+
+A match is full if each of its characters took all of its keys, and full matches come before all
+others. Within each of those two groups, the order is:
+1. It covers the whole name, apart from white space.
+2. It starts the name, apart from white space.
+3. It comes right after white space or punctuation.
+4. It's anywhere else.
+
+A name's result is its best match, and of equals the earliest. Names that tie keep the list's order.
+A query that's empty or all white space finds every name, with the whole name in `after`.
+
 ## Limits
+- In a search, anything that isn't modern Hangul matches only itself, apart from the case of A to Z.
+  So `cafe` doesn't find Café if its é is one character, É doesn't find é, and nor does é find an e
+  with a combining accent. A cut may fall before such an accent.
+- An old Hangul block isn't one character to a search, which reads each of its obsolete letters as a
+  character of its own. So its opening consonant can only stand for it at the end of a match, and a
+  cut may fall inside it.
+- At worst, a search's time grows with the query's keys times the names' characters. So a query of
+  many thousands of keys may be slow on a name that's as long.
 - A number after Hangul is always read the Sino-Korean way, since nothing tells 아이폰6 from 시즌6. So
   아이폰6 gets 을, though it's said with 식스. If you know the sound, use `after_sound`.
 - A template has just the form above, and only ASCII spaces are ignored inside its braces. A no-break
@@ -112,6 +151,16 @@ Templates:
 - A parenthesis in a value never pairs with one outside that insertion of it. If finding the sound
   meets such a pair, both forms are shown.
 
+Searching:
+- Wherever the typing of a name stops, what's shown finds the name. More keys never bring in a name
+  that was missed before them.
+- A result's three pieces, joined, are the name exactly as it was given, and no cut falls inside a
+  modern block, even a decomposed one.
+- `search` returns just the names that `highlight` finds, each once, with the same pieces.
+- Results are in order of rank, and ties keep the list's order. Of the matches that are found in a
+  name, the one shown has the best rank, and of equals is the earliest. Finding each match's extent
+  and working out its rank are only tested.
+
 No call panics or loops forever.
 
 The proofs of endings and templates compare the code with separate descriptions, in
@@ -132,5 +181,9 @@ currency signs, invisible characters and composed (NFC) forms from Stet's Unicod
   ways to write them.
 - Which letters count as Hangul before a number, which is compared with Unicode's data.
 - Which error a refused template gives, and its position. They're compared with a plain model.
+- That a search's matches and their ranks follow the rules above. They're compared with a plain model
+  that tries every run of characters, on short names and queries.
+- That a query of up to 20 keys searches 100,000 names of 20 characters, or one name of a million,
+  within a second, which is timed for the shapes that take the most matching.
 - That a word or a value of a million characters gets its particle within a second, which is timed
   for the shapes that take the most reading. How long other calls take isn't tested.
