@@ -11,6 +11,7 @@ fn search_keys(chars: [Char]) -> List<Keystroke> {
   claim result == searched(keys_for(chars))
 
   var keys = List<Keystroke>()
+  keys.reserve(5)  // A block has up to five keys, and this is called for each one.
   for at, char in chars {
     invariant keys == searched(keys_for(chars[..at]))
 
@@ -27,6 +28,7 @@ fn characters_of(name: [Char]) -> List<Character> {
   claim all_keys(result) == searched(keys_for(name))
 
   var characters = List<Character>(), start = 0
+  characters.reserve(name.size)
   while start < name.size {
     invariant may_cut(name, start) and lie_in(characters, name)
     invariant every character in characters { character.end <= start }
