@@ -32,6 +32,11 @@ spec fn is_found(characters: [Character], query: [Keystroke]) -> Bool {
   query.is_empty() or any first in 0..characters.size { uses_up(characters[first..], query) }
 }
 
+// One try finds the name.
+spec fn finds(query: [Char], name: Str) -> Bool {
+  is_found(characters_of(chars_of(name)), searched(keys_for(query)))
+}
+
 proof fn char_is_searched(char: Char) {
   claim searched(char_keys(char))
     == if char.is_space() { [] } else { char_keys(char.lower_ascii()) }

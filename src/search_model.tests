@@ -6,6 +6,22 @@ import unicode
 
 // Returns the rank of a name's best match, and its pieces with bars between them.
 pub fn model_match(query: Str, name: Str) -> (Int, Text)? {
+  if model_try(query, name) is some(as_typed) { return as_typed }
+  (rank, pieces) = try model_try(Text.from_chars(query.chars.map(model_in_korean)), name)
+  (100 + rank, pieces)
+}
+
+pub const english_keys = "qwertyuiopasdfghjklzxcvbnmQWERTOP".char_list()
+
+pub const korean_keys =
+  "ㅂㅈㄷㄱㅅㅛㅕㅑㅐㅔㅁㄴㅇㄹㅎㅗㅓㅏㅣㅋㅌㅊㅍㅠㅜㅡㅃㅉㄸㄲㅆㅒㅖ".char_list()
+
+pub fn model_in_korean(char: Char) -> Char {
+  at = english_keys.find(char) else english_keys.find(char.lower_ascii())
+  korean_keys[at else return char]
+}
+
+fn model_try(query: Str, name: Str) -> (Int, Text)? {
   keys = model_keys(query)
   if keys.is_empty() { return (0, "||{name}") }
 

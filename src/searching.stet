@@ -11,6 +11,7 @@ pub data Hit { position: Size, highlight: Highlight }
 // Returns the names that `highlight` finds, best first. Matches whose characters were all typed in
 // full come before the others. Within each group, those that cover the whole name come first, then
 // those that start it, then those after white space or punctuation. Ties keep the list's order.
+// Names that only the second try finds come after all the rest, and are ordered in the same way.
 pub fn search(query: Str, names: [Text]) -> List<Hit> {
   claim terminates
 
@@ -32,22 +33,22 @@ pub fn search(query: Str, names: [Text]) -> List<Hit> {
     }
   }
 
-  keys = search_keys(query.char_list())
+  keys = Query.of(query)
   var matches = List<(Size, Match)>()
   for position, name in names {
     invariant every (at, found) in matches {
-      at < position and best_match(keys, chars_of(names[at])) == found
+      at < position and keys.match_in(chars_of(names[at])) == found
     }
 
     invariant every at in 0..position {
-      best_match(keys, chars_of(names[at])) is none or any entry in matches { entry.0 == at }
+      keys.match_in(chars_of(names[at])) is none or any entry in matches { entry.0 == at }
     }
 
     invariant every later in 0..matches.size {
       every earlier in 0..later { matches[earlier].0 < matches[later].0 }
     }
 
-    if best_match(keys, name.char_list()) is some(found) { matches.push((position, found)) }
+    if keys.match_in(name.char_list()) is some(found) { matches.push((position, found)) }
   }
 
   matches.sort_by_int(((_, found)) => found.rank())
@@ -58,9 +59,9 @@ pub fn search(query: Str, names: [Text]) -> List<Hit> {
 
 spec fn is_listed_before(query: Str, names: [Text], earlier: Int, later: Int) -> Bool {
   if not (0 <= earlier < names.size and 0 <= later < names.size) { return false }
-  keys = search_keys(chars_of(query))
-  first = best_match(keys, chars_of(names[earlier])) else return false
-  second = best_match(keys, chars_of(names[later])) else return false
+  keys = Query.of(query)
+  first = keys.match_in(chars_of(names[earlier])) else return false
+  second = keys.match_in(chars_of(names[later])) else return false
   first.rank() < second.rank() or (first.rank() == second.rank() and earlier < later)
 }
 
@@ -70,15 +71,18 @@ spec fn is_listed_before(query: Str, names: [Text], earlier: Int, later: Int) ->
 // may be given by its opening consonant: 입구, 홍ㄷㅇㄱ and 홍대 입 all find 홍대입구. White space
 // is ignored, and A to Z match in either case. A query with no keys finds any name, and puts all of
 // it in `after`.
+//
+// If the query doesn't find the name as it was typed, it gets a second try as if the keyboard had
+// been in Korean, so rkdska finds 강남.
 pub fn highlight(query: Str, name: Str) -> Highlight? {
   claim terminates
   claim (result is not none)
-    == is_found(characters_of(chars_of(name)), searched(keys_for(chars_of(query))))
+    == (finds(chars_of(query), name) or finds(chars_of(query).map(on_korean_keyboard), name))
 
   claim if result is some(pieces) { is_cleanly_cut(pieces, chars_of(name)) }
 
   chars = name.char_list()
-  cut_around(chars, try best_match(search_keys(query.char_list()), chars))
+  cut_around(chars, try Query.of(query).match_in(chars))
 }
 
 fn cut_around(name: [Char], found: Match) -> Highlight {
