@@ -1,5 +1,6 @@
 import unicode
-import ./search_model { model_match }
+import ./characters { chars_where }
+import ./search_model { english_keys, korean_keys, model_in_korean, model_match }
 
 fn with_bars(pieces: Highlight) -> Text { "{pieces.before}|{pieces.matched}|{pieces.after}" }
 
@@ -239,13 +240,51 @@ test "any query matches a plain model" (query: QueryPicks, name: NamePicks) {
   expect_as_modeled(picked(query_parts, query), picked(name_parts, name))
 }
 
-test "a list's results are a plain model's, in its order" {
-  names = all_texts("고곡ㄱ (".char_list(), 3)
-  query = each("", "ㄱ", "고", "곡", "ㄱㄱ", "ㄱ고", "(")
+fn expect_listed_as_modeled(query: Str, names: [Text]) {
   var expected = List<(Int, Size, Text)>()
   for position, name in names {
     if model_match(query, name) is some((rank, pieces)) { expected.push((rank, position, pieces)) }
   }
 
   expect listed(query, names) == expected.sorted().map(((_, at, pieces)) => (at, pieces))
+}
+
+test "a list's results are a plain model's, in its order" {
+  query = each("", "ㄱ", "고", "곡", "ㄱㄱ", "ㄱ고", "(")
+  expect_listed_as_modeled(query, all_texts("고곡ㄱ (".char_list(), 3))
+}
+
+test "every character stands for what the keyboard's rows say" {
+  expect chars_where(char => on_korean_keyboard(char) != model_in_korean(char)) == ""
+}
+
+// Returns what's shown if the keys of this text are pressed with the keyboard in English.
+fn in_english(text: Str) -> Text {
+  Text.from_chars(decompose(text).chars.map(key => {
+    if korean_keys.find(key) is some(at) { english_keys[at] } else { key }
+  }))
+}
+
+test "every syllable is found by its keys in English" {
+  for code in 0xac00..=0xd7a3 {
+    block = "{Char(u32(code))}"
+    expect in_english(block).is_ascii() and shown(in_english(block), block) == "|{block}|"
+  }
+}
+
+test "a query that's made from the name and typed in English matches a plain model" (
+  picks: NamePicks,
+  kept: u64,
+) {
+  name = picked("고곡꼬과ㄱㄲㅗ\u{1100}\u{1169}rRh (".char_list(), picks)
+  var typed = ""
+  for at, key in in_english(name).char_list() {
+    if ((kept >> at) & 1) == 1 { typed.push_char(key) }
+    expect_as_modeled(typed, name)
+  }
+}
+
+test "a list that both tries find names in is a plain model's, in its order" {
+  query = each("r", "R", "rh", "rH", "rr", "rㄱ", "r r", "(r")
+  expect_listed_as_modeled(query, all_texts("고꼬ㄱrH (".char_list(), 3))
 }
