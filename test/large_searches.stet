@@ -8,6 +8,7 @@ data Shape { query: Text, part: Text, end: Text, is_found: Bool }
 
 fn shapes() -> List<Shape> {
   almost = "{"ㄱ".repeat(19)}ㅎ"
+  both_far = "{"ㄱ".repeat(19)}g"
   [
     Shape { query: "", part: "괇", end: "괇", is_found: true },
     Shape { query: "ㄱ", part: "괇", end: "괇", is_found: true },
@@ -22,6 +23,13 @@ fn shapes() -> List<Shape> {
     Shape { query: "🙂".repeat(20), part: "🙂", end: "🙂", is_found: true },
     Shape { query: "·", part: "·", end: "·", is_found: true },
     Shape { query: "ㄱ", part: "\u{3000}", end: "가", is_found: true },
+
+    // These need the second try. With just one English key, both tries go far.
+    Shape { query: "rhkfq".repeat(4), part: "괇", end: "괇", is_found: true },
+    Shape { query: "{"r".repeat(19)}g", part: "괇", end: "흫", is_found: true },
+    Shape { query: both_far, part: "괇", end: "괇", is_found: false },
+    Shape { query: both_far, part: unicode.nfd("괇"), end: unicode.nfd("흫"), is_found: true },
+    Shape { query: "{"a".repeat(19)}b", part: "A", end: "A", is_found: false },
   ]
 }
 
