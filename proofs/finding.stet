@@ -32,9 +32,8 @@ spec fn is_found(characters: [Character], query: [Keystroke]) -> Bool {
   query.is_empty() or any first in 0..characters.size { uses_up(characters[first..], query) }
 }
 
-// One try finds the name.
-spec fn finds(query: [Char], name: Str) -> Bool {
-  is_found(characters_of(chars_of(name)), searched(keys_for(query)))
+spec fn finds(query: [Keystroke], name: Str) -> Bool {
+  is_found(characters_of(chars_of(name)), query)
 }
 
 proof fn char_is_searched(char: Char) {
@@ -102,9 +101,7 @@ pub proof fn more_keys_find_no_more(name: Str, query: Str, more: Str, longer: St
   claim highlight(longer, name) is none and highlight(compose(longer), name) is none
 
   composing_keeps_keys(longer)
-  fewer_keys_are_found(
-    characters_of(chars_of(name)),
-    searched(keys_for(chars_of(query))),
-    searched(keys_for(chars_of(more))),
-  )
+  tries_are_joined(query, more, longer)
+  fewer_keys_are_found(characters_of(chars_of(name)), first_try(query), first_try(more))
+  fewer_keys_are_found(characters_of(chars_of(name)), second_try(query), second_try(more))
 }

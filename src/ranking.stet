@@ -22,6 +22,11 @@ fn Match.rank(self) -> Int {
 // Each name gets its own second try. If that depended on the rest of a list, the list could miss a
 // name that's found alone, and one more key could bring that name in.
 fn Query.match_in(self, name: [Char]) -> Match? {
+  spec all = characters_of(name)
+
+  claim (result is not none) == (is_found(all, @as_typed) or is_found(all, @retried()))
+  claim if @as_typed.is_prefix_of(searched(keys_for(name))) { result is not none }
+  claim if result is some(found) { found.is_second_try == not is_found(all, @as_typed) }
   claim if result is some(found) { may_cut_around(name, found.start, found.end) }
 
   // All names tie for a query with no keys.
@@ -39,6 +44,7 @@ fn best_match(query: [Keystroke], name: [Char], characters: [Character]) -> Matc
   proved require not query.is_empty() and lie_in(characters, name)
   claim (result is not none) == is_found(characters, query)
   claim if query.is_prefix_of(all_keys(characters)) { result is not none }
+  claim if result is some(found) { not found.is_second_try }
   claim if result is some(found) { may_cut_around(name, found.start, found.end) }
 
   // No match beats the result, and none that ties with it starts earlier.
@@ -74,6 +80,7 @@ spec fn is_no_worse(best: Match?, other: Match?) -> Bool {
 fn match_at(first: Size, query: [Keystroke], name: [Char], characters: [Character]) -> Match? {
   proved require first < characters.size and lie_in(characters, name)
   claim (result is not none) == uses_up(characters[first..], query)
+  claim if result is some(found) { not found.is_second_try }
   claim if result is some(found) { may_cut_around(name, found.start, found.end) }
 
   run = try run_from(characters[first..], query)

@@ -76,8 +76,7 @@ spec fn is_listed_before(query: Str, names: [Text], earlier: Int, later: Int) ->
 // been in Korean, so rkdska finds 강남.
 pub fn highlight(query: Str, name: Str) -> Highlight? {
   claim terminates
-  claim (result is not none)
-    == (finds(chars_of(query), name) or finds(chars_of(query).map(on_korean_keyboard), name))
+  claim (result is not none) == (finds(first_try(query), name) or finds(second_try(query), name))
 
   claim if result is some(pieces) { is_cleanly_cut(pieces, chars_of(name)) }
 
