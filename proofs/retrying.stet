@@ -48,3 +48,135 @@ proof fn tries_are_joined(first: Str, more: Str, whole: Str) {
   claim first_try(whole) == first_try(first) + first_try(more)
   claim second_try(whole) == second_try(first) + second_try(more)
 }
+
+// A name that's found as typed is cut just as that one try cuts it.
+pub proof fn second_try_changes_no_match(query: Str, name: Str) {
+  spec keys = search_keys(chars_of(query))
+  spec chars = chars_of(name)
+
+  require finds(keys, name)
+
+  claim if keys.is_empty() {
+    highlight(query, name) is some(pieces) and pieces.before == "" and pieces.matched == ""
+  } else {
+    best_match(keys, chars, characters_of(chars)) is some(found)
+      and highlight(query, name) == cut_around(chars, found)
+  }
+}
+
+// In a list, no name that needs the second try comes before one that's found as typed.
+//
+// Here and below, `returns _` only leaves out a name so long that memory runs out.
+pub proof fn matches_as_typed_come_first(query: Str, names: [Text], earlier: Size, later: Size) {
+  spec hits = search(query, names)
+
+  require every name in names { highlight(query, name) returns _ }
+  require earlier < later < hits.size
+  require finds(first_try(query), names[hits[later].position])
+
+  claim finds(first_try(query), names[hits[earlier].position])
+
+  prove is_listed_before(query, names, hits[earlier].position, hits[later].position)
+}
+
+// `korean` has the keys that the query's presses type in Korean, however they're joined in blocks.
+spec fn is_in_korean(query: Str, korean: Str) -> Bool {
+  keys_for(chars_of(korean)) == keys_for(chars_of(query).map(on_korean_keyboard))
+}
+
+proof fn switching_again_changes_nothing(chars: [Char]) {
+  spec korean = chars.map(on_korean_keyboard)
+
+  claim korean.map(on_korean_keyboard) == korean
+}
+
+proof fn korean_has_one_reading(query: Str, korean: Str) {
+  require is_in_korean(query, korean)
+  claim first_try(korean) == second_try(query) and second_try(korean) == second_try(query)
+
+  keys_are_switched(chars_of(query))
+  keys_are_switched(chars_of(query).map(on_korean_keyboard))
+  switching_again_changes_nothing(chars_of(query))
+}
+
+proof fn second_try_is_the_korean_match(query: Str, korean: Str, name: Str) {
+  require is_in_korean(query, korean)
+  require not finds(first_try(query), name)
+
+  claim match Query.of(korean).match_in(chars_of(name)) {
+    none => Query.of(query).match_in(chars_of(name)) is none
+    some(found) => not found.is_second_try
+      and Query.of(query).match_in(chars_of(name)) == Match { ..found, is_second_try: true }
+  }
+
+  korean_has_one_reading(query, korean)
+}
+
+// Keys that don't find a name as typed give just what they give in Korean.
+pub proof fn english_keys_find_the_same(query: Str, korean: Str, name: Str) {
+  require is_in_korean(query, korean)
+  require not finds(first_try(query), name)
+
+  claim highlight(query, name) == highlight(korean, name)
+
+  second_try_is_the_korean_match(query, korean, name)
+}
+
+// Keys that find none of a list as typed give just the list that they give in Korean.
+pub proof fn english_keys_list_the_same(query: Str, korean: Str, names: [Text]) {
+  require is_in_korean(query, korean)
+  require every name in names { not finds(first_try(query), name) }
+  require every name in names { highlight(query, name) returns _ }
+  require every name in names { highlight(korean, name) returns _ }
+
+  claim search(query, names) == search(korean, names)
+
+  prove every name in names { highlight(query, name) == highlight(korean, name) } by {
+    english_keys_find_the_same(query, korean, name)
+  }
+
+  spec hits = search(korean, names)
+  prove every later in 0..hits.size {
+    every earlier in 0..later {
+      is_listed_before(query, names, hits[earlier].position, hits[later].position)
+    }
+  } by {
+    second_try_keeps_order(query, korean, names, hits[earlier].position, hits[later].position)
+  }
+
+  same_order_gives_same_hits(query, names, search(query, names), hits)
+}
+
+proof fn second_try_keeps_order(query: Str, korean: Str, names: [Text], earlier: Int, later: Int) {
+  require is_in_korean(query, korean)
+  require every name in names { not finds(first_try(query), name) }
+  require every name in names { highlight(query, name) returns _ }
+  require every name in names { highlight(korean, name) returns _ }
+  require is_listed_before(korean, names, earlier, later)
+
+  claim is_listed_before(query, names, earlier, later)
+
+  second_try_is_the_korean_match(query, korean, names[earlier])
+  second_try_is_the_korean_match(query, korean, names[later])
+}
+
+spec fn is_in_order(query: Str, names: [Text], hits: [Hit]) -> Bool {
+  every later in 0..hits.size {
+    every earlier in 0..later {
+      is_listed_before(query, names, hits[earlier].position, hits[later].position)
+    }
+  }
+}
+
+proof fn same_order_gives_same_hits(query: Str, names: [Text], a: [Hit], b: [Hit]) {
+  require is_in_order(query, names, a) and is_in_order(query, names, b)
+  require every hit in a { b.has(hit) }
+  require every hit in b { a.has(hit) }
+
+  claim a == b
+
+  if not a.is_empty() and not b.is_empty() {
+    prove a[0] == b[0]
+    same_order_gives_same_hits(query, names, a[1..], b[1..])
+  }
+}
