@@ -75,19 +75,11 @@ pub proof fn matches_as_typed_come_first(query: Str, names: [Text], earlier: Siz
   require finds(first_try(query), names[hits[later].position])
 
   claim finds(first_try(query), names[hits[earlier].position])
-
-  prove is_listed_before(query, names, hits[earlier].position, hits[later].position)
 }
 
 // `korean` has the keys that the query's presses type in Korean, however they're joined in blocks.
 spec fn is_in_korean(query: Str, korean: Str) -> Bool {
   keys_for(chars_of(korean)) == keys_for(chars_of(query).map(on_korean_keyboard))
-}
-
-proof fn switching_again_changes_nothing(chars: [Char]) {
-  spec korean = chars.map(on_korean_keyboard)
-
-  claim korean.map(on_korean_keyboard) == korean
 }
 
 proof fn korean_has_one_reading(query: Str, korean: Str) {
@@ -96,7 +88,6 @@ proof fn korean_has_one_reading(query: Str, korean: Str) {
 
   keys_are_switched(chars_of(query))
   keys_are_switched(chars_of(query).map(on_korean_keyboard))
-  switching_again_changes_nothing(chars_of(query))
 }
 
 proof fn second_try_is_the_korean_match(query: Str, korean: Str, name: Str) {
@@ -156,6 +147,7 @@ proof fn second_try_keeps_order(query: Str, korean: Str, names: [Text], earlier:
 
   claim is_listed_before(query, names, earlier, later)
 
+  // Both ranks go up by the same amount.
   second_try_is_the_korean_match(query, korean, names[earlier])
   second_try_is_the_korean_match(query, korean, names[later])
 }
@@ -176,6 +168,7 @@ proof fn same_order_gives_same_hits(query: Str, names: [Text], a: [Hit], b: [Hit
   claim a == b
 
   if not a.is_empty() and not b.is_empty() {
+    // Otherwise each of these would have to be listed before the other.
     prove a[0] == b[0]
     same_order_gives_same_hits(query, names, a[1..], b[1..])
   }
