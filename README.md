@@ -94,10 +94,34 @@ others. Within each of those two groups, the order is:
 A name's result is its best match, and of equals the earliest. Names that tie keep the list's order.
 A query that's empty or all white space finds every name, with the whole name in `after`.
 
+### A keyboard that was left in English
+If a query doesn't find a name as it was typed, it gets a second try as if the keyboard had been in
+Korean, so `rkdska` finds 강남. Each of its letters A to Z then stands for the letter on the same key:
+
+| Keys | Letters |
+|-|-|
+| qwertyuiop | ㅂㅈㄷㄱㅅㅛㅕㅑㅐㅔ |
+| asdfghjkl | ㅁㄴㅇㄹㅎㅗㅓㅏㅣ |
+| zxcvbnm | ㅋㅌㅊㅍㅠㅜㅡ |
+| QWERTOP | ㅃㅉㄸㄲㅆㅒㅖ |
+
+Any other capital stands for the same letter as its small form. All else in the query stays as it is,
+and names are never read this way. The second try matches, cuts and orders names just as the Korean
+query would.
+
+Each name gets its own second try, whatever else is in the list, and the names that are found as typed
+come first. So `go` lists Chicago and then 해운대.
+
 ## Limits
-- In a search, anything that isn't modern Hangul matches only itself, apart from the case of A to Z.
-  So `cafe` doesn't find Café if its é is one character, É doesn't find é, and nor does é find an e
-  with a combining accent. A cut may fall before such an accent.
+- All of a query's letters are read the same way, so it can't be half English and half mistyped
+  Korean: `ktxtks` doesn't find KTX산천.
+- On the second try, a capital always means Shift, even if it came from Caps Lock. So `RKDSKA` is 깡남,
+  and doesn't find 강남.
+- English that was typed with the keyboard in Korean isn't turned back, so ㅏㅅㅌ doesn't find KTX.
+- In a search, anything that isn't modern Hangul matches only itself, apart from the case of A to Z and
+  the second try. So `cafe` doesn't find Café if its é is one character, É doesn't find é, and nor does
+  é find an e with a combining accent. A cut may fall before such an accent, and the second try reads
+  the e before it as ㄷ.
 - An old Hangul block isn't one character to a search, which reads each of its obsolete letters as a
   character of its own. So its opening consonant can only stand for it at the end of a match, and a
   cut may fall inside it.
@@ -157,9 +181,14 @@ Searching:
 - A result's three pieces, joined, are the name exactly as it was given, and no cut falls inside a
   modern block, even a decomposed one.
 - `search` returns just the names that `highlight` finds, each once, with the same pieces.
-- Results are in order of rank, and ties keep the list's order. Of the matches that are found in a
+- Results are in order of rank, and ties keep the list's order. Of the matches that one try finds in a
   name, the one shown has the best rank, and of equals is the earliest. Finding each match's extent
   and working out its rank are only tested.
+- A name that's found as typed has the pieces that the first try gives it, and is listed before any
+  that needs the second.
+- If a query doesn't find a name as typed, it gives just what the same keys give in Korean, however
+  those are joined in blocks. If it finds none of a list as typed, it gives the same hits in the same
+  order. The second try changes only A to Z, but which Korean letter is on each key is only tested.
 
 No call panics or loops forever.
 
@@ -183,6 +212,8 @@ currency signs, invisible characters and composed (NFC) forms from Stet's Unicod
 - Which error a refused template gives, and its position. They're compared with a plain model.
 - That a search's matches and their ranks follow the rules above. They're compared with a plain model
   that tries every run of characters, on short names and queries.
+- Which Korean letter is on each key, which is compared with the table above for every character.
+  Every syllable is also found by its keys in English.
 - That a query of up to 20 keys searches 100,000 names of 20 characters, or one name of a million,
   within a second, which is timed for the shapes that take the most matching.
 - That a word or a value of a million characters gets its particle within a second, which is timed
