@@ -68,16 +68,15 @@ fn run_from(characters: [Character], query: [Keystroke]) -> Run? {
   for at, character in characters {
     invariant uses_up(characters[at..], rest) == uses_up(characters, query)
 
+    // An initial is tried first since it's the cheapest test, and it rules out the other two.
     keys = character.keys
-    if keys.starts_with(rest) {
-      return Run { size: at + 1, is_full: is_full and rest.size == keys.size }
-    }
-
-    if rest.starts_with(keys) {
-      rest = rest[keys.size..]
-    } else if may_take_initial(keys, rest) {
+    if may_take_initial(keys, rest) {
       rest = rest[1..]
       is_full = false
+    } else if keys.starts_with(rest) {
+      return Run { size: at + 1, is_full: is_full and rest.size == keys.size }
+    } else if rest.starts_with(keys) {
+      rest = rest[keys.size..]
     } else {
       return none
     }

@@ -29,6 +29,7 @@ fn shapes() -> List<Shape> {
     Shape { query: "{"r".repeat(19)}g", part: "괇", end: "흫", is_found: true },
     Shape { query: both_far, part: "괇", end: "괇", is_found: false },
     Shape { query: both_far, part: unicode.nfd("괇"), end: unicode.nfd("흫"), is_found: true },
+    Shape { query: both_far, part: "ㄱ", end: "ㅎ", is_found: true },
     Shape { query: "{"a".repeat(19)}b", part: "A", end: "A", is_found: false },
   ]
 }
