@@ -147,7 +147,7 @@ Letters and blocks:
 - Wherever the typing of a word stops, the keys of what's shown are the start of the word's keys.
 - `compose` and `decompose` keep each character that isn't modern Hangul, and no block spans one.
 - In any text, `initials` replaces each block with its opening consonant, and drops every vowel and
-  final of decomposed text, modern or old. A loose consonant gives its keys, and nothing else
+  final of decomposed text, modern or old. A lone compound such as ㅄ is split, and nothing else
   changes.
 
 Particles:
@@ -156,14 +156,15 @@ Particles:
   it's unknown.
 - So a word gets both forms if it has no Hangul and no digit, or if it ends with a foreign letter or
   a symbol such as + or °.
-- A number gets both forms if it's joined to other writing than Hangul (€5, GPT-4), if only spaces
-  part it from a currency sign, other digits or a foreign letter ($ 3, 1 000, iPhone 6), or if its
-  quote was never opened (27").
+- A number gets both forms if it's joined to other writing than Hangul (€5, GPT-4), or if only spaces
+  part it from a currency sign, other digits or a foreign letter ($ 3, 1 000, iPhone 6).
+- A number with a mark for inches or feet (27") gets both forms, unless an earlier quote of that kind
+  is still open. Then the mark is read as closing it, even if it came from the template or from
+  another value, and the particle may be wrong.
 - A word gets both forms if it ends with square brackets that touch it and hold no other `[`
   (사과[1]).
-- A word keeps its particle after an invisible character, or an aside that touches it and holds no
-  more parentheses. It does after a closing quote too, unless it's a number and the quote may be a
-  unit.
+- An invisible character after a word doesn't change its particle. Nor does an aside that touches it
+  and holds no more parentheses, or a closing quote that isn't read as inches or feet.
 
 Templates:
 - `fill` succeeds just when the template is well formed and each value that it names is given
@@ -181,21 +182,24 @@ Searching:
 - A result's three pieces, joined, are the name exactly as it was given, and no cut falls inside a
   modern block, even a decomposed one.
 - `search` returns just the names that `highlight` finds, each once, with the same pieces.
-- Results are in order of rank, and ties keep the list's order. Of the matches that one try finds in a
-  name, the one shown has the best rank, and of equals is the earliest. Finding each match's extent
-  and working out its rank are only tested.
-- A name that's found as typed has the pieces that the first try gives it, and is listed before any
-  that needs the second.
-- If a query doesn't find a name as typed, it gives just what the same keys give in Korean, however
-  those are joined in blocks. If it finds none of a list as typed, it gives the same hits in the same
-  order. The second try changes only A to Z, but which Korean letter is on each key is only tested.
+- Results are sorted by rank, and ties keep the list's order.
+- The second try never changes the pieces of a name that's found as typed, and such a name is listed
+  before any that needs the second try.
+- If a query doesn't find a name as typed, it gives just what the same keys give in Korean. If it
+  finds none of a list as typed, it gives the Korean query's hits, in the same order.
+- The second try changes only the letters A to Z.
+
+The rest of searching is only tested: which other queries find a name, such as its initials or a word
+from its middle; that `matched` is the best match in it; that ranks follow the order under
+"Searching"; and which Korean letter is on each key.
 
 No call panics or loops forever.
 
 The proofs of endings and templates compare the code with separate descriptions, in
-proofs/sounds.stet and proofs/messages.stet. They can't show that those are good Korean, so it
-isn't proved that a particle is never wrong, and 아이폰6's is. They take spaces, letters, accents,
-currency signs, invisible characters and composed (NFC) forms from Stet's Unicode data.
+proofs/sounds.stet and proofs/messages.stet. They can't show that those are good Korean, so a
+particle can still be wrong, as in 아이폰6을. REVIEWS.md lists more such cases. The proofs take spaces,
+letters, accents, currency signs, invisible characters and composed (NFC) forms from Stet's Unicode
+data.
 
 ## What's only tested
 - The tables that the proofs rely on: which letter is which, what each compound is made of, and how
