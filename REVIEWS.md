@@ -50,3 +50,45 @@ Each of these was seen. They follow the written rules, but could hurt a user.
    👩‍💻 after the 👩, and the flag 🇰🇷 is found across the two flags 🇸🇰🇷🇴.
 7. **Names that look alike aren't found alike.** `cafe` finds Café only in NFD, `ktx` misses the
    full-width ＫＴＸ, and 강남 misses itself with a zero-width space inside.
+
+## 2027-01-07, a second review, of commit 3649b77
+No new bug was found. The code hasn't changed since the review above, and its bug is still there.
+
+### What was tried
+This looked where the review above didn't, again through programs that import the package.
+- Whether one value can change another's particle from a word away, in 1.6 million messages made of
+  quotes, brackets, signs and digits. Apart from bringing both forms, only an open quote did, which is
+  the bug above. Curly quotes do it too, even at the end of a nickname (`민준“`).
+- 200,000 random messages, each also in NFD and with isolating marks (U+2068, U+2069) around its
+  values. Neither turned one form into the other.
+- Every number up to 100,000, and 100,000 random ones of up to 24 digits, against their full readings.
+- About 200 words and templates by hand: prices with Korean units, file names, nested brackets, HTML
+  and Markdown, two particles in a row, and faulty templates. All 18 particles after each sound.
+- A caller under `must not panic`, which proved, and 4,000 tasks that share one `Template` and list.
+- Times that no test takes. `compose`, `decompose` and `initials` took at most 0.11 s for a million
+  syllables or keys. A pasted query of 100,000 characters searched 100,000 names in 0.11 s, as a short
+  one does. A template with 10,000 values took at most 0.9 s. README.md's slow case, with 1,001 keys
+  and a name of a million characters, took 4.8 s.
+
+Builds for JavaScript or Wasm weren't tried.
+
+### For the owner to decide
+Each of these was seen. They follow the written rules, but could hurt a user.
+1. **A price with a Korean unit takes the unit's particle, and not the currency's.** `$1,000,000` gets
+   을(를), since it's said with 달러, but `$100만` gets 을, as do `US$1억` and `$3만 5000`. `₩3조` gets
+   를, though it's said with 원. These suit the last thing that's written, so they aren't counted as a
+   bug, but they're wrong when the price is read aloud.
+2. **A value with brackets of its own defeats the rule for brackets that touch a word.**
+   `{a}[{b}]{이/가}` with 지우 and `길드원` gives both forms. With b = `전설 [불꽃]` it gives
+   `지우[전설 [불꽃]]이`, where 지우 takes 가. README.md names this gap ("hold no other `[`").
+3. **Markup can lend its particle to the word before it,** since `"` and `>` are read past.
+   `{a}<img alt="인증 배지">{이/가}` gives 민준 the particle 가, and `<이름>{a}</이름>{이/가}` gives 지우
+   the particle 이. A reader who doesn't see the tags gets 민준가 and 지우이.
+4. **A foreign name's number still gets a particle if it's in quotes or brackets, or after a symbol.**
+   `Windows "7"`, `Windows [7]`, `Windows(R) 7` and `C# 7` get 을, where `Windows 7` gets both forms.
+   In `{name} "{version}"{을/를}`, it's the template that adds the quotes.
+5. **A name isn't found after every key on a phone's 천지인 keypad.** On the way to 서울 it shows `ㅅㆍ`,
+   and on the way to 강남 it shows `기`, and neither finds its name. Rule 9 holds for the two-set
+   keyboard, but README.md's limits don't mention other keyboards.
+6. **Punctuation has to be typed exactly.** `01012` misses 010-1234-5678, and `Tom’s`, with the curly
+   apostrophe that a phone may put in, misses Tom's.
