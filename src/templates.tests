@@ -34,6 +34,29 @@ test "parentheses pair within a value, a template or a word, and the rest is rea
   expect fill(`1/{a}{을/를}`, [("a", "2")]) == "1/2을(를)"
 }
 
+test "a mark for inches or feet doesn't close a quotation that was opened somewhere else" {
+  (open, close) = each((`"`, `"`), ("“", "”"))
+  expect fill(open + `{a}{을/를} 주문했습니다.` + close, [("a", "모니터 27{close}")])
+    == "{open}모니터 27{close}을(를) 주문했습니다.{close}"
+
+  for (who, a) in [(`"민준`, `모니터 27"`), ("'95 민준", "사다리 6'")] {
+    expect fill(`{who} 님이 {a}{을/를}`, [("who", who), ("a", a)]) == "{who} 님이 {a}을(를)"
+  }
+
+  expect fill(`{who} 님이 {a}"{을/를}`, [("who", `"민준`), ("a", "27")]) == `"민준 님이 27"을(를)`
+
+  // Each insertion of a value counts as a place of its own.
+  expect fill(`{a} 3{a}{을/를}`, [("a", `"`)]) == `" 3"을(를)`
+}
+
+test "quotes pair within a value or a template, and after Hangul they needn't pair" {
+  expect fill(`"{a}"{을/를}`, [("a", "3")]) == `"3"을`
+  expect fill(`{a}{을/를}`, [("a", `"3"`)]) == `"3"을`
+  expect fill(`“{a}”{을/를}`, [("a", "‘2’")]) == "“‘2’”를"
+  expect fill(`"{a}{을/를}`, [("a", `사과"`)]) == `"사과"를`
+  expect attach(`"모니터 27"`, :eul_reul) == `"모니터 27"을`
+}
+
 test "an empty value doesn't borrow the sound of the word before it" {
   expect fill(`오늘 {a}{이/가} 왔다`, [("a", "")]) == "오늘 이(가) 왔다"
 }
