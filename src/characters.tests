@@ -1,4 +1,4 @@
-// Helpers for the tests that try every character that there is.
+// Helpers for the tests that try every character that there is, or every short text.
 
 import unicode
 
@@ -11,6 +11,12 @@ pub fn chars_where(passes: fn(Char) -> Bool) -> Text {
   }
 
   chars
+}
+
+// Returns every text of up to `size` of these parts.
+pub fn all_texts(parts: [Char], size: Int) -> List<Text> {
+  if size == 0 { return [""] }
+  [""] + all_texts(parts, size - 1).flat_map(start => parts.map(last => "{start}{last}"))
 }
 
 // A block, a lone letter, or a letter of decomposed (NFD) text.

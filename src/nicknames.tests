@@ -1,45 +1,67 @@
-// Tries every short way to put parentheses in a template and its values, against a plain model.
+// Tries every short way to put marks in a template and its values, against a plain model.
 
 import /hangul { Particle, fill }
+import ./characters { all_texts, is_visible }
 
-// Keeps a second copy of the message for `after` to read. There, a ) is doubled if the parenthesis
-// before it came from somewhere else, since no word's sound is read past two in a row.
-type Model { message: Text = "", to_read: Text = "", last_source: Int? = none }
+// One character of a message. A value's source is its position among the template's pieces.
+type Written { char: Char, source: Int }
 
 const from_template = -1
 
-fn Model.add(edit self, text: Str, source: Int) {
-  @message.add(text)
-  for char in text.chars {
-    @to_read.push_char(char)
-    if char == ')' and @last_source != source { @to_read.add(")") }
-    if char is '(' | ')' { @last_source = source }
-  }
+fn shown(written: [Written]) -> Text { Text.from_chars(written.map(one => one.char)) }
+
+// A particle is that of the message read as one word, unless that mixes up who wrote what.
+fn model_particle(written: [Written], particle: Particle) -> Text {
+  if mixes_sources(written) { particle.both } else { particle.after(shown(written)) }
 }
 
-fn model_message(template: [Text], a: Str, b: Str) -> Text {
-  var model = Model {}
-  for at, piece in template {
-    match piece {
-      `{a}` => model.add(a, at)
-      `{b}` => model.add(b, at)
-      `{이/가}` => model.add(copy Particle.i_ga.after(model.to_read), from_template)
-      `{으로/로}` => model.add(copy Particle.euro_ro.after(model.to_read), from_template)
-      else => model.add(piece, from_template)
+const closing_marks = "\"'`’”»」』〉》】]>.!?…~".char_list()
+const quotes_by_kind: List<Text> = [`"`, "'", "“”", "‘’"]
+
+fn mixes_sources(written: [Written]) -> Bool {
+  var rest = written, has_split_quotes = false
+  while rest.last() is some(last) {
+    rest = rest[..rest.size - 1]
+    if last.char == ')' {
+      at = rest.find_last_where(one => one.char is '(' | ')') else return false
+      if rest[at].source != last.source { return true }
+      if at > 0 { rest = rest[..at] }
+    } else if is_visible(last.char) and not closing_marks.has(last.char) {
+      return has_split_quotes and last.char.is_digit()
+    }
+
+    if quotes_by_kind.first_where(kind => kind.chars.has(last.char)) is some(kind)
+        and rest.last_where(one => kind.chars.has(one.char))?.source != last.source {
+      has_split_quotes = true
     }
   }
 
-  model.message
+  false
 }
 
-const pieces: List<Text> = [`{a}`, `{b}`, `{이/가}`, `{으로/로}`, "(", ")", "책"]
+fn model_message(template: [Text], a: Str, b: Str) -> Text {
+  var written = List<Written>()
+  for at, piece in template {
+    (text, source): (Text, Int) = match piece {
+      `{a}` => (a, at)
+      `{b}` => (b, at)
+      `{이/가}` => (model_particle(written, :i_ga), from_template)
+      `{으로/로}` => (model_particle(written, :euro_ro), from_template)
+      else => (piece, from_template)
+    }
 
-test "every template of up to five pieces matches the model, whatever parentheses its values have" {
-  (a, b) = each(("소(", "소)"), (")소(", ""), ("(소)", "소"), ("(", "길(a)"), ("2)", "Tom"))
+    written.append(text.chars.map(char => Written { char, source }))
+  }
+
+  shown(written)
+}
+
+// Tries each template that has up to four of these pieces and then a particle.
+fn expect_short_templates_as_modeled(choices: [Text], a: Str, b: Str) {
   for size in 0..=4 {
-    for number in 0..pieces.size.pow(size) {
+    for number in 0..choices.size.pow(size) {
       var chosen =
-        List.filled_by(size, place => pieces[number / pieces.size.pow(place) % pieces.size])
+        List.filled_by(size, place => choices[number / choices.size.pow(place) % choices.size])
       chosen.push(`{이/가}`)
       expect (chosen, fill(chosen.join(""), [("a", a), ("b", b)]))
         == (chosen, model_message(chosen, a, b))
@@ -47,9 +69,23 @@ test "every template of up to five pieces matches the model, whatever parenthese
   }
 }
 
+const pieces: List<Text> = [`{a}`, `{b}`, `{이/가}`, `{으로/로}`, "(", ")", "책"]
+
+test "every template of up to five pieces matches the model, whatever parentheses its values have" {
+  (a, b) = each(("소(", "소)"), (")소(", ""), ("(소)", "소"), ("(", "길(a)"), ("2)", "Tom"))
+  expect_short_templates_as_modeled(pieces, a, b)
+}
+
+test "every template of up to five pieces matches the model, whatever quotes its values have" {
+  (open, close) = each((`"`, `"`), ("'", "'"), ("“", "”"), ("‘", "’"))
+  (a, b) = each(("{open}소 ", "3{close}"), ("{open}3{close}", "소{close}"), ("{open}2", close))
+  expect_short_templates_as_modeled([`{a}`, `{b}`, open, close, "3", " "], a, b)
+}
+
 type Choices = List<u8> where it.size <= 12
 
 const symbols: List<Text> = ["(", ")", "(a)", "소", "길", "2", "[", "]", "’", " ", "\u{2069}"]
+const marks: List<Text> = [`"`, "“", "”", "[", "]", "!", " ", "3"]
 
 fn pick(choices: Choices, all: [Text]) -> List<Text> {
   choices.map(choice => all[Int(choice) % all.size])
@@ -61,7 +97,17 @@ test "a longer message matches the model" (template: Choices, first: Choices, se
   expect fill(chosen.join(""), [("a", a), ("b", b)]) == model_message(chosen, a, b)
 }
 
-// This doesn't go by the rule, but by whom the particle is meant for.
+test "a longer message with quotes and brackets matches the model" (
+  template: Choices,
+  first: Choices,
+  second: Choices,
+) {
+  chosen = pick(template, pieces + marks)
+  (a, b) = (pick(first, symbols + marks).join(""), pick(second, symbols + marks).join(""))
+  expect fill(chosen.join(""), [("a", a), ("b", b)]) == model_message(chosen, a, b)
+}
+
+// The rest don't go by the rules, but by whom the particle is meant for.
 test "no nickname gets the particle of another word" {
   (name, other) = each(("민준", "지우"), ("지우", "민준"))
   for ornament in ["", ")", ":)", "(", "(:", ")(", "))", "((", "())", "(()", "(^^)", "^^)!"] {
@@ -70,6 +116,19 @@ test "no nickname gets the particle of another word" {
       written = fill(template, values)
       message = fill(template + `{이/가}`, values)
       expect message == written + Particle.i_ga.after(name) or message == written + "이(가)"
+    }
+  }
+}
+
+// 인치 and 피트 both take 를, where 27 takes 을.
+test "no quote that's written before a measure gives it its number's particle" {
+  mark = each(`"`, "'", "”", "’")
+  measure = "27{mark}"
+  for earlier in all_texts("\"'“”‘’소 ".char_list(), 3) {
+    values: List<(Str, Str)> = [("other", earlier), ("number", "27"), ("measure", measure)]
+    for start in [earlier + `{measure}`, `{other}{measure}`, `{other}{number}` + mark] {
+      message = fill(start + `{을/를}`, values)
+      expect (message, message.ends_with("를") or message.ends_with("을(를)")) == (message, true)
     }
   }
 }

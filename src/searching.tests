@@ -1,5 +1,5 @@
 import unicode
-import ./characters { chars_where }
+import ./characters { all_texts, chars_where }
 import ./search_model { english_keys, korean_keys, model_in_korean, model_match }
 
 fn with_bars(pieces: Highlight) -> Text { "{pieces.before}|{pieces.matched}|{pieces.after}" }
@@ -201,12 +201,6 @@ type QueryPicks = List<u8> where it.size <= 4
 
 fn picked(parts: [Char], picks: [u8]) -> Text {
   Text.from_chars(picks.map(pick => parts[Int(pick) % parts.size]))
-}
-
-// Returns every text of up to `size` of these parts.
-fn all_texts(parts: [Char], size: Int) -> List<Text> {
-  if size == 0 { return [""] }
-  [""] + all_texts(parts, size - 1).flat_map(start => parts.map(last => "{start}{last}"))
 }
 
 fn expect_as_modeled(query: Str, name: Str) {
