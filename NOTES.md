@@ -17,7 +17,8 @@
 5. A word never gets the wrong particle. If its ending sound is unknown, I'm shown both forms.
 6. What I put into a message appears exactly as I gave it, and a faulty template is refused rather
    than half filled in.
-7. A parenthesis in one value never pairs with one outside that value.
+7. A parenthesis in one value never pairs with one outside that value, and nor does a quote after a
+   number.
 8. A word or a value of a million characters, whatever they are, gets its particle in well under a
    second.
 9. While I type a name, it's found after every key. One more key never brings in a name that was
@@ -76,7 +77,10 @@
   시즌6.
 - In a message, two parentheses only pair if both come from one insertion of a value, or both from
   the template, which includes a particle's two forms. If finding the sound meets any other pair,
-  both forms are shown. All else is read across values, so `1/{a}` is a fraction.
+  both forms are shown.
+- A quote after a number is paired with the nearest quote of its kind, whoever wrote that. If they
+  come from different places, both forms are shown, even if the template has a quote further back.
+- All else is read across values, so `1/{a}` is a fraction.
 - A value's name has to match exactly, including its case.
 - Values that a template doesn't name are ignored.
 - In a template, `{name}` stands for a value, and `{이/가}` for a particle. Only ASCII spaces are

@@ -52,7 +52,8 @@ pair fails with a `TemplateError`, and a value that's missing or given twice wit
 
 Two parentheses in a message are only read as a pair if both come from one insertion of a value, or
 both from the template. Any other pair brings both forms, so the nickname `민준:)` can't close the
-template's aside and take another word's particle.
+template's aside and take another word's particle. A quote after a number only closes a quotation on
+the same terms, so the value `모니터 27"` gets both forms even in a sentence that the template quotes.
 
 The pairs are 은/는, 이/가, 을/를, 과/와, 아/야, 으로/로, 이나/나, 이랑/랑, 이라/라, 이란/란, 이며/며,
 이든/든, 이야/야, 이여/여, 이다/다, 이에요/예요 and 이었/였. In code they're `:eun_neun`, `:i_ga` and so
@@ -129,6 +130,8 @@ come first. So `go` lists Chicago and then 해운대.
   many thousands of keys may be slow on a name that's as long.
 - A number after Hangul is always read the Sino-Korean way, since nothing tells 아이폰6 from 시즌6. So
   아이폰6 gets 을, though it's said with 식스. If you know the sound, use `after_sound`.
+- Within one word or value, nothing tells the quotation `"모니터 27"` from inches after an open quote.
+  It's read as a quotation, and gets 을.
 - A template has just the form above, and only ASCII spaces are ignored inside its braces. A no-break
   or full-width space counts as part of the name or the particle, which then isn't found.
 - `compose` is for modern Hangul. It retypes the modern letters of an old block, so 가ᄒᆞᆫ becomes

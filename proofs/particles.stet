@@ -49,7 +49,7 @@ pub proof fn closing_mark_keeps_the_particle(
   require (is_closing_mark(mark) and mark != '.') or is_invisible(mark)
   require mark != ']' or not is_in_footnote(chars_of(word))
 
-  claim if not is_stray_quote(chars_of(word), mark) {
+  claim if not is_stray_quote(chars_of(word), mark, []) {
     particle.after(marked) == particle.after(word)
   }
 

@@ -30,7 +30,11 @@ spec fn sound_behind_marks(
   if last == '.' and last_except(before, is_invisible) is some('0'..='9') { return none }
   if last == ']' and is_in_footnote(before) { return none }
   if is_closing_mark(last) or is_invisible(last) {
-    return sound_behind_marks(before, has_stray_quote or is_stray_quote(before, last), insertions)
+    return sound_behind_marks(
+      before,
+      has_stray_quote or is_stray_quote(before, last, insertions),
+      insertions,
+    )
   }
 
   if last != ')' { return none }
@@ -39,30 +43,42 @@ spec fn sound_behind_marks(
   sound_behind_marks(if at == 0 { before } else { before[..at] }, has_stray_quote, insertions)
 }
 
-// The ( that pairs with a ) after this text. No value may hold one of the two without the other.
+// The ( that pairs with a ) after this text.
 spec fn opening_parenthesis(before: [Char], insertions: [(Int, Int)]) -> Int? {
   at = try before.find_last_where(char => char is '(' | ')')
-  (opening, closing) = (encoded(before[..at]).size, encoded(before).size)
-  is_split = any insertion in insertions { holds(insertion, opening) != holds(insertion, closing) }
-  if before[at] == ')' or is_split { none } else { at }
+  if before[at] == ')' or is_split(before[..at], before, insertions) { none } else { at }
+}
+
+// True if a value holds one of the marks that follow these two texts, but not the other.
+spec fn is_split(to_opening: [Char], to_closing: [Char], insertions: [(Int, Int)]) -> Bool {
+  (opening, closing) = (encoded(to_opening).size, encoded(to_closing).size)
+  any insertion in insertions { holds(insertion, opening) != holds(insertion, closing) }
 }
 
 spec fn holds(insertion: (Int, Int), at: Int) -> Bool { insertion.0 <= at < insertion.1 }
 
 // True if the mark is a quote that closes no quotation.
-spec fn is_stray_quote(before: [Char], mark: Char) -> Bool {
-  match mark {
-    '”' => last_except(before, char => char is not '“' | '”') != '“'
-    '’' => last_except(before, char => char is not '‘' | '’') != '‘'
-    '"' | '\'' => {
-      at = before.find_last_where(char => char == mark) else return true
-      last_except(
-        before[..at],
-        char => is_invisible(char) or (is_opening_mark(char) and char != mark),
-      ) is some(char) and not char.is_space()
-    }
-    else => false
+spec fn is_stray_quote(before: [Char], mark: Char, insertions: [(Int, Int)]) -> Bool {
+  if mark is not '"' | '\'' | '”' | '’' { return false }
+  at = opening_quote_in(before, mark) else return true
+  is_split(before[..at], before, insertions)
+}
+
+// The nearest quote of the mark's kind, if it opens a quotation.
+spec fn opening_quote_in(before: [Char], mark: Char) -> Int? {
+  if mark is '”' | '’' {
+    opening = if mark == '”' { '“' } else { '‘' }
+    at = try before.find_last_where(char => char == opening or char == mark)
+    return if before[at] == opening { at } else { none }
   }
+
+  at = try before.find_last_where(char => char == mark)
+  is_in_word = last_except(
+    before[..at],
+    char => is_invisible(char) or (is_opening_mark(char) and char != mark),
+  ) is some(char) and not char.is_space()
+
+  if is_in_word { none } else { at }
 }
 
 // True if a ] after this text may end a footnote mark, because the nearest [ doesn't start a word.

@@ -26,7 +26,7 @@ pub fn ending(word: Str) -> Ending? {
   ending_with(word, insertions: [])
 }
 
-// The same for a message, whose parentheses only pair if they come from the same place.
+// The same for a message, whose parentheses and quotes only pair if they come from the same place.
 fn ending_with(word: Str, insertions: [Insertion]) -> Ending? {
   proved require are_in_order(insertions)
   claim terminates
@@ -47,7 +47,7 @@ fn ending_with(word: Str, insertions: [Insertion]) -> Ending? {
     }
 
     // 27" ends with 인치, and 6' with 피트.
-    if closes_nothing(rest, char) { may_have_unit = true }
+    if closes_nothing(rest, char, insertions) { may_have_unit = true }
 
     // Each [ is only looked for once, or a long run of ] would take quadratic time.
     proof bracket_stays_last(through_bracket, rest, word.first_bytes(rest.size + char.utf8_size()))
@@ -102,9 +102,7 @@ fn said_before_parenthesis(text: Str, insertions: [Insertion]) -> Str? {
   (opened, _) = split_suffix_where(text, char => char is not '(' | ')')
   var before = opened
   if pop_char(edit before) != '(' { return none }
-  proof text_encodes(before)
-  proof text_encodes(text)
-  if insertion_at(insertions, before.size) != insertion_at(insertions, text.size) { return none }
+  if not have_one_source(before, text, insertions) { return none }
   if before.is_empty() { text } else { before }
 }
 

@@ -22,3 +22,14 @@ fn insertion_at(insertions: [Insertion], at: Size) -> Int? {
   (start, _) = try insertions.get(index)
   if start <= at { index } else { none }
 }
+
+// Takes the message up to each of two marks. Returns true if both come from one insertion of a
+// value, or both from the template.
+fn have_one_source(to_opening: Str, to_closing: Str, insertions: [Insertion]) -> Bool {
+  proved require are_in_order(insertions)
+  claim result == not is_split(chars_of(to_opening), chars_of(to_closing), insertions)
+
+  proof text_encodes(to_opening)
+  proof text_encodes(to_closing)
+  insertion_at(insertions, to_opening.size) == insertion_at(insertions, to_closing.size)
+}

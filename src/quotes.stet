@@ -6,14 +6,16 @@ part of hangul
 import unicode
 
 // Returns true if the mark is a quote, and the text before it has left no quotation of its kind
-// open.
-fn closes_nothing(before: Str, mark: Char) -> Bool {
-  claim result == is_stray_quote(chars_of(before), mark)
+// open. In a message, a quote can only close one that came from the same place.
+fn closes_nothing(before: Str, mark: Char, insertions: [Insertion]) -> Bool {
+  proved require are_in_order(insertions)
+  claim result == is_stray_quote(chars_of(before), mark, insertions)
 
   opening = opening_quote(mark) else return false
   (through_quote, _) = split_suffix_where(before, char => char != opening and char != mark)
   var earlier = through_quote
   if pop_char(edit earlier) != opening { return true }
+  if not have_one_source(earlier, before, insertions) { return true }
   if opening != mark { return false }
 
   // A straight quote looks the same at both ends, so it only opens a quotation if it starts a word.
