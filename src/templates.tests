@@ -57,6 +57,27 @@ test "quotes pair within a value or a template, and after Hangul they needn't pa
   expect attach(`"모니터 27"`, :eul_reul) == `"모니터 27"을`
 }
 
+test "a value that's all marks and asides doesn't take the particle of the word before it" {
+  a = each("(제목 없음)", "...", "~(웃음)", "\u{2068}...\u{2069}")
+  expect fill(`[공지]{a}{이/가}`, [("a", a)]) == "[공지]{a}이(가)"
+  expect fill(`{a}{b}{이/가}`, [("a", "사과"), ("b", "(빨강)")]) == "사과(빨강)이(가)"
+
+  // Parentheses around the whole message are quotes, and not an aside.
+  expect fill(`(공지{a}){이/가}`, [("a", "...")]) == "(공지...)이(가)"
+}
+
+test "a value is passed over if it's empty, invisible or in the template's aside" {
+  a = each("", "\u{2068}\u{2069}")
+  expect fill(`[공지]{a}{이/가}`, [("a", a)]) == "[공지]{a}가"
+  expect fill(`{a}({b}){이/가}`, [("a", "사과"), ("b", "...")]) == "사과(...)가"
+}
+
+test "a value that has a sound of its own gives the particle" {
+  expect fill(`[공지]{a}{이/가}`, [("a", "민준...")]) == "[공지]민준...이"
+  expect fill(`{a}{이/가}`, [("a", "(제목 없음)")]) == "(제목 없음)이"
+  expect fill(`1{a}{을/를}`, [("a", "0")]) == "10을"
+}
+
 test "an empty value doesn't borrow the sound of the word before it" {
   expect fill(`오늘 {a}{이/가} 왔다`, [("a", "")]) == "오늘 이(가) 왔다"
 }
