@@ -19,7 +19,7 @@ const closing_marks = "\"'`’”»」』〉》】]>.!?…~".char_list()
 const quotes_by_kind: List<Text> = [`"`, "'", "“”", "‘’"]
 
 fn mixes_sources(written: [Written]) -> Bool {
-  var rest = written, has_split_quotes = false
+  var rest = written, has_split_quotes = false, values_passed = List<Int>()
   while rest.last() is some(last) {
     rest = rest[..rest.size - 1]
     if last.char == ')' {
@@ -27,8 +27,11 @@ fn mixes_sources(written: [Written]) -> Bool {
       if rest[at].source != last.source { return true }
       if at > 0 { rest = rest[..at] }
     } else if is_visible(last.char) and not closing_marks.has(last.char) {
-      return has_split_quotes and last.char.is_digit()
+      return (has_split_quotes and last.char.is_digit())
+        or values_passed.any(source => source != last.source)
     }
+
+    if is_visible(last.char) and last.source != from_template { values_passed.push(last.source) }
 
     if quotes_by_kind.first_where(kind => kind.chars.has(last.char)) is some(kind)
         and rest.last_where(one => kind.chars.has(one.char))?.source != last.source {
@@ -82,6 +85,11 @@ test "every template of up to five pieces matches the model, whatever quotes its
   expect_short_templates_as_modeled([`{a}`, `{b}`, open, close, "3", " "], a, b)
 }
 
+test "every template of up to five pieces matches the model, even if a value has no word" {
+  (a, b) = each(("...", "소"), ("~(길)", ""), ("\u{2068}!\u{2069}", "\u{200b}"), ("(길)", "소!"))
+  expect_short_templates_as_modeled([`{a}`, `{b}`, `{이/가}`, "(", ")", "책", "!"], a, b)
+}
+
 type Choices = List<u8> where it.size <= 12
 
 const symbols: List<Text> = ["(", ")", "(a)", "소", "길", "2", "[", "]", "’", " ", "\u{2069}"]
@@ -129,6 +137,19 @@ test "no quote that's written before a measure gives it its number's particle" {
     for start in [earlier + `{measure}`, `{other}{measure}`, `{other}{number}` + mark] {
       message = fill(start + `{을/를}`, values)
       expect (message, message.ends_with("를") or message.ends_with("을(를)")) == (message, true)
+    }
+  }
+}
+
+test "a value that can be seen gets the particle that it would alone, or else both forms" {
+  other = each("공지", "[공지]", "공지!", "(공지", "3", "책")
+  for value in all_texts("소길(.)]\"\u{2069}".char_list(), 4) {
+    if not value.chars.any(is_visible) { continue }
+    for start in [other + `{value}`, `{other}{value}`] {
+      message = fill(start + `{이/가}`, [("other", other), ("value", value)])
+      if message != "{other}{value}이(가)" {
+        expect message == "{other}{value}{Particle.i_ga.after(value)}"
+      }
     }
   }
 }
