@@ -80,6 +80,9 @@
   both forms are shown.
 - A quote after a number is paired with the nearest quote of its kind, whoever wrote that. If they
   come from different places, both forms are shown, even if the template has a quote further back.
+- If finding the sound passes over the whole of a value, as closing marks or as its own aside, both
+  forms are shown. A value that's empty, all invisible or inside the template's own aside is passed
+  over freely. Parentheses around the whole message aren't an aside.
 - All else is read across values, so `1/{a}` is a fraction.
 - A value's name has to match exactly, including its case.
 - Values that a template doesn't name are ignored.

@@ -55,6 +55,10 @@ both from the template. Any other pair brings both forms, so the nickname `민�
 template's aside and take another word's particle. A quote after a number only closes a quotation on
 the same terms, so the value `모니터 27"` gets both forms even in a sentence that the template quotes.
 
+A value that's all closing marks and asides, such as `...` or `(제목 없음)`, doesn't take the particle of
+the word before it, and brings both forms. That goes for `{a}{b}` with `사과` and `(빨강)` too, so write
+the aside in the template, as `{a}({b})`. An empty or invisible value is passed over.
+
 The pairs are 은/는, 이/가, 을/를, 과/와, 아/야, 으로/로, 이나/나, 이랑/랑, 이라/라, 이란/란, 이며/며,
 이든/든, 이야/야, 이여/여, 이다/다, 이에요/예요 and 이었/였. In code they're `:eun_neun`, `:i_ga` and so
 on, as src/particles.stet lists them. Write a longer particle as `{으로/로}부터`. Where another

@@ -29,6 +29,7 @@ spec fn sound_behind_marks(
 
   if last == '.' and last_except(before, is_invisible) is some('0'..='9') { return none }
   if last == ']' and is_in_footnote(before) { return none }
+  if not is_invisible(last) and is_first_in_value(before, insertions) { return none }
   if is_closing_mark(last) or is_invisible(last) {
     return sound_behind_marks(
       before,
@@ -40,6 +41,7 @@ spec fn sound_behind_marks(
   if last != ')' { return none }
 
   at = try opening_parenthesis(before, insertions)
+  if at > 0 and is_first_in_value(before[..at], insertions) { return none }
   sound_behind_marks(if at == 0 { before } else { before[..at] }, has_stray_quote, insertions)
 }
 
@@ -53,6 +55,14 @@ spec fn opening_parenthesis(before: [Char], insertions: [(Int, Int)]) -> Int? {
 spec fn is_split(to_opening: [Char], to_closing: [Char], insertions: [(Int, Int)]) -> Bool {
   (opening, closing) = (encoded(to_opening).size, encoded(to_closing).size)
   any insertion in insertions { holds(insertion, opening) != holds(insertion, closing) }
+}
+
+// True if the mark that follows this text is the first thing that can be seen of a value.
+spec fn is_first_in_value(before: [Char], insertions: [(Int, Int)]) -> Bool {
+  visible = before[..suffix_start(before, is_invisible)]
+  any insertion in insertions {
+    holds(insertion, encoded(before).size) and encoded(visible).size <= insertion.0
+  }
 }
 
 spec fn holds(insertion: (Int, Int), at: Int) -> Bool { insertion.0 <= at < insertion.1 }

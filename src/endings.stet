@@ -26,7 +26,7 @@ pub fn ending(word: Str) -> Ending? {
   ending_with(word, insertions: [])
 }
 
-// The same for a message, whose parentheses and quotes only pair if they come from the same place.
+// The same for a message, in which it matters whether a mark came from a value or the template.
 fn ending_with(word: Str, insertions: [Insertion]) -> Ending? {
   proved require are_in_order(insertions)
   claim terminates
@@ -64,6 +64,9 @@ fn ending_with(word: Str, insertions: [Insertion]) -> Ending? {
     } else if not is_silent(char) {
       break
     }
+
+    // Once all of a value has been passed over, any sound would be that of another word.
+    if not unicode.is_default_ignorable(char) and starts_a_value(rest, insertions) { return none }
   }
 
   none

@@ -2,6 +2,8 @@
 
 part of hangul
 
+import unicode
+
 // Where one insertion of a value starts and ends in a message, in bytes.
 type Insertion = (Int, Int)
 
@@ -32,4 +34,15 @@ fn have_one_source(to_opening: Str, to_closing: Str, insertions: [Insertion]) ->
   proof text_encodes(to_opening)
   proof text_encodes(to_closing)
   insertion_at(insertions, to_opening.size) == insertion_at(insertions, to_closing.size)
+}
+
+// Takes the message up to a mark. Returns true if a value wrote the mark, and nothing that can be
+// seen before it.
+fn starts_a_value(before: Str, insertions: [Insertion]) -> Bool {
+  proved require are_in_order(insertions)
+  claim result == is_first_in_value(chars_of(before), insertions)
+
+  index = insertion_at(insertions, before.size) else return false
+  (visible, _) = split_suffix_where(before, char => unicode.is_default_ignorable(char))
+  visible.size <= insertions[index].0
 }
