@@ -78,6 +78,21 @@ test "a value that has a sound of its own gives the particle" {
   expect fill(`1{a}{을/를}`, [("a", "0")]) == "10을"
 }
 
+test "a value's bracket doesn't hide a template's that touches a word" {
+  b = each("길드원", "전설 [불꽃]", "전설 [불꽃")
+  expect fill(`{a}[{b}]{이/가}`, [("a", "지우"), ("b", b)]) == "지우[{b}]이(가)"
+}
+
+test "a template's bracket that starts a word is read as a quote, around a value's brackets too" {
+  expect fill(`[{b}]{이/가}`, [("b", "[전설] 검")]) == "[[전설] 검]이"
+  expect fill(`{a} [{b}]{이/가}`, [("a", "지우"), ("b", "전설 [불꽃]")]) == "지우 [전설 [불꽃]]이"
+  expect fill(`{a}[{b}]{이/가}`, [("a", "지우 "), ("b", "전설 [불꽃]")]) == "지우 [전설 [불꽃]]이"
+}
+
+test "a value's own ] isn't judged by the template's [" {
+  expect fill(`주[1] {b}{이/가}`, [("b", "[검]")]) == "주[1] [검]이"
+}
+
 test "an empty value doesn't borrow the sound of the word before it" {
   expect fill(`오늘 {a}{이/가} 왔다`, [("a", "")]) == "오늘 이(가) 왔다"
 }
