@@ -16,6 +16,7 @@ fn model_particle(written: [Written], particle: Particle) -> Text {
 }
 
 const closing_marks = "\"'`’”»」』〉》】]>.!?…~".char_list()
+const opening_marks = "\"'`‘“«「『〈《【[<(".char_list()
 const quotes_by_kind: List<Text> = [`"`, "'", "“”", "‘’"]
 
 fn mixes_sources(written: [Written]) -> Bool {
@@ -31,6 +32,13 @@ fn mixes_sources(written: [Written]) -> Bool {
         or values_passed.any(source => source != last.source)
     }
 
+    if last == Written { char: ']', source: from_template }
+        and rest.find_last_where(one => one == Written { char: '[', source: from_template })
+          is some(at)
+        and not starts_a_word(rest[..at]) {
+      return true
+    }
+
     if is_visible(last.char) and last.source != from_template { values_passed.push(last.source) }
 
     if quotes_by_kind.first_where(kind => kind.chars.has(last.char)) is some(kind)
@@ -40,6 +48,12 @@ fn mixes_sources(written: [Written]) -> Bool {
   }
 
   false
+}
+
+fn starts_a_word(before: [Written]) -> Bool {
+  previous = before.last_where(one => is_visible(one.char) and not opening_marks.has(one.char))
+    else return true
+  previous.char.is_space()
 }
 
 fn model_message(template: [Text], a: Str, b: Str) -> Text {
@@ -88,6 +102,11 @@ test "every template of up to five pieces matches the model, whatever quotes its
 test "every template of up to five pieces matches the model, even if a value has no word" {
   (a, b) = each(("...", "소"), ("~(길)", ""), ("\u{2068}!\u{2069}", "\u{200b}"), ("(길)", "소!"))
   expect_short_templates_as_modeled([`{a}`, `{b}`, `{이/가}`, "(", ")", "책", "!"], a, b)
+}
+
+test "every template of up to five pieces matches the model, whatever brackets its values have" {
+  (a, b) = each(("소 [길", "소"), (" [길]", "소 "), ("[", "길]"), ("\u{2068}[길]", "소["))
+  expect_short_templates_as_modeled([`{a}`, `{b}`, "[", "]", "책", " ", "책[", "( [)"], a, b)
 }
 
 type Choices = List<u8> where it.size <= 12
@@ -150,6 +169,18 @@ test "a value that can be seen gets the particle that it would alone, or else bo
       if message != "{other}{value}이(가)" {
         expect message == "{other}{value}{Particle.i_ga.after(value)}"
       }
+    }
+  }
+}
+
+test "nothing in the template's brackets takes the particle of a name that they touch" {
+  (name, other) = each(("민준", "소"), ("지우", "길"))
+  for tag in all_texts("{other}[] (\u{2068}".char_list(), 5) {
+    for template in [name + `[{tag}]`, `{name}[{tag}]`, `‘{name}[{tag}]’`, `{name}[{tag}][{tag}]`] {
+      values = [("name", name), ("tag", tag[..])]
+      written = fill(template, values)
+      message = fill(template + `{이/가}`, values)
+      if message != written + "이(가)" { expect message == written + Particle.i_ga.after(name) }
     }
   }
 }
