@@ -83,6 +83,8 @@
 - If finding the sound passes over the whole of a value, as closing marks or as its own aside, both
   forms are shown. A value that's empty, all invisible or inside the template's own aside is passed
   over freely. Parentheses around the whole message aren't an aside.
+- A `]` that the template wrote is only read past if the template's own nearest `[` before it, if
+  there is one, starts a word in the message too.
 - All else is read across values, so `1/{a}` is a fraction.
 - A value's name has to match exactly, including its case.
 - Values that a template doesn't name are ignored.

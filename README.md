@@ -59,6 +59,9 @@ A value that's all closing marks and asides, such as `...` or `(제목 없음)`,
 the word before it, and brings both forms. That goes for `{a}{b}` with `사과` and `(빨강)` too, so write
 the aside in the template, as `{a}({b})`. An empty or invisible value is passed over.
 
+A `]` that the template wrote also brings both forms if the template's own nearest `[` doesn't start a
+word. So `{a}[{b}]{이/가}` gives `지우[전설 [불꽃]]이(가)`, whatever brackets b has.
+
 The pairs are 은/는, 이/가, 을/를, 과/와, 아/야, 으로/로, 이나/나, 이랑/랑, 이라/라, 이란/란, 이며/며,
 이든/든, 이야/야, 이여/여, 이다/다, 이에요/예요 and 이었/였. In code they're `:eun_neun`, `:i_ga` and so
 on, as src/particles.stet lists them. Write a longer particle as `{으로/로}부터`. Where another

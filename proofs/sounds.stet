@@ -28,7 +28,10 @@ spec fn sound_behind_marks(
   }
 
   if last == '.' and last_except(before, is_invisible) is some('0'..='9') { return none }
-  if last == ']' and is_in_footnote(before) { return none }
+  if last == ']' and (is_in_footnote(before) or is_in_own_footnote(before, insertions)) {
+    return none
+  }
+
   if not is_invisible(last) and is_first_in_value(before, insertions) { return none }
   if is_closing_mark(last) or is_invisible(last) {
     return sound_behind_marks(
@@ -96,6 +99,27 @@ spec fn is_in_footnote(before: [Char]) -> Bool {
   at = before.find_last_where(char => char == '[') else return false
   last_except(before[..at], char => is_invisible(char) or is_opening_mark(char)) is some(char)
     and not char.is_space()
+}
+
+// The same for a ] that the template wrote, and the template's own nearest [.
+spec fn is_in_own_footnote(before: [Char], insertions: [(Int, Int)]) -> Bool {
+  is_from_template(before, insertions) and is_in_footnote(up_to_own_bracket(before, insertions))
+}
+
+spec fn up_to_own_bracket(text: [Char], insertions: [(Int, Int)]) -> [Char] {
+  decreases text.size
+
+  at = text.find_last_where(char => char == '[') else return []
+  if is_from_template(text[..at], insertions) {
+    text[..at + 1]
+  } else {
+    up_to_own_bracket(text[..at], insertions)
+  }
+}
+
+// True if no value holds the mark that follows this text.
+spec fn is_from_template(before: [Char], insertions: [(Int, Int)]) -> Bool {
+  every insertion in insertions { not holds(insertion, encoded(before).size) }
 }
 
 // This goes by Unicode's numbering, in which ㄹ is the eighth final, and not by the package's

@@ -32,7 +32,7 @@ fn ending_with(word: Str, insertions: [Insertion]) -> Ending? {
   claim terminates
   claim result == sound_with(chars_of(word), insertions)
 
-  var rest = word, may_have_unit = false, through_bracket = word
+  var rest = word, may_have_unit = false, through_bracket = word, through_own_bracket = word
   while pop_char(edit rest) is some(char) {
     invariant rest.size <= word.size and rest == word.bytes[..rest.size]
     invariant sound_behind_marks(chars_of(rest), may_have_unit, insertions)
@@ -53,6 +53,13 @@ fn ending_with(word: Str, insertions: [Insertion]) -> Ending? {
     proof bracket_stays_last(through_bracket, rest, word.first_bytes(rest.size + char.utf8_size()))
     if char == ']' and rest.size < through_bracket.size {
       through_bracket = try through_opening_bracket(rest)
+    }
+
+    // A value's [ mustn't hide the one that the template's ] belongs to.
+    if char == ']'
+        and rest.size < through_own_bracket.size
+        and insertion_at(insertions, rest.size) is none {
+      through_own_bracket = try through_opening_bracket(through_template_bracket(rest, insertions))
     }
 
     // A date such as 2027. 1. 2. ends with an unwritten 일.

@@ -180,7 +180,7 @@ test "nothing in the template's brackets takes the particle of a name that they 
       values = [("name", name), ("tag", tag[..])]
       written = fill(template, values)
       message = fill(template + `{이/가}`, values)
-      if message != written + "이(가)" { expect message == written + Particle.i_ga.after(name) }
+      expect message == written + Particle.i_ga.after(name) or message == written + "이(가)"
     }
   }
 }

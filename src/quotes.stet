@@ -49,6 +49,25 @@ fn through_opening_bracket(before: Str) -> Str? {
   if last_char(outside) is some(char) and not char.is_space() { none } else { through_bracket }
 }
 
+// Returns a message up to and including the template's own last [, or "" if it wrote none.
+fn through_template_bracket(message: Str, insertions: [Insertion]) -> Str {
+  proved require are_in_order(insertions)
+  claim terminates
+  claim message.starts_with(result)
+  claim chars_of(result) == up_to_own_bracket(chars_of(message), insertions)
+
+  var rest = message
+  loop {
+    decreases rest.size
+
+    (through_bracket, _) = split_suffix_where(rest, char => char != '[')
+    rest = through_bracket
+    if pop_char(edit rest) is none or insertion_at(insertions, rest.size) is none {
+      return through_bracket
+    }
+  }
+}
+
 fn is_opener(char: Char) -> Bool {
   claim result == is_opening_mark(char)
 

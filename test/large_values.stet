@@ -13,6 +13,9 @@ const shapes: List<(Str, Str, Str)> = [
   ("[책", "]\u{2069}”", ""),
   ("", "[", "책]]"),
   ("", "(\"[", "책]"),
+  ("", " [", "책"),
+  ("", "\u{2068}", "!"),
+  ("책", "!\u{200b}\u{200b}", ""),
   ("책", "()", ""),
   ("책(", "a", ")"),
   ("", ")", ""),
@@ -36,9 +39,13 @@ fn main() -> u8 {
     attached = hangul.attach(word, :i_ga)
     between = Clock.monotonic()
     filled = hangul.fill(`{a}{이/가}`, [("a", word)])
-    took = max(between - began, Clock.monotonic() - between)
+    after = Clock.monotonic()
+
+    // The template's marks have to look back across both values.
+    wrapped = hangul.fill(`책[{a}{a}]]"{이/가}`, [("a", word)])
+    took = max(max(between - began, after - between), Clock.monotonic() - after)
     Console.print("{(start, part, end)}: {took}")
-    if filled != attached or took > 1s { code = 1 }
+    if filled != attached or not wrapped.ends_with("이(가)") or took > 1s { code = 1 }
   }
 
   code
