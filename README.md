@@ -169,8 +169,7 @@ Particles:
 - A number gets both forms if it's joined to other writing than Hangul (€5, GPT-4), or if only spaces
   part it from a currency sign, other digits or a foreign letter ($ 3, 1 000, iPhone 6).
 - A number with a mark for inches or feet (27") gets both forms, unless an earlier quote of that kind
-  is still open. Then the mark is read as closing it, even if it came from the template or from
-  another value, and the particle may be wrong.
+  is still open in the same word. Then the mark is read as closing it, and the particle may be wrong.
 - A word gets both forms if it ends with square brackets that touch it and hold no other `[`
   (사과[1]).
 - An invisible character after a word doesn't change its particle. Nor does an aside that touches it
@@ -181,10 +180,14 @@ Templates:
   exactly once. Otherwise it fails, and there's no message. The same holds for `Template.parse`
   followed by its `fill`.
 - The message is the template's own text, with each value exactly as it was given under that very
-  name, and each particle as `attach` would add it to what's been written so far. Only a value with
-  a stray parenthesis can change a particle from that, and only to both forms.
-- A parenthesis in a value never pairs with one outside that insertion of it. If finding the sound
-  meets such a pair, both forms are shown.
+  name, and each particle as `attach` would add it to what's been written so far. A value can only
+  change a particle from that to both forms. It can't even do that unless it holds a stray parenthesis,
+  a quote or a `[`, or starts with a closing mark or a parenthesis.
+- A parenthesis in a value never pairs with one outside that insertion of it, and nor does a quote
+  after a number. If finding the sound meets such a pair, both forms are shown.
+- Both forms are shown too if finding the sound passes over the whole of a value that can be seen,
+  other than in the template's aside, or meets a `]` of the template's whose own nearest `[` doesn't
+  start a word.
 
 Searching:
 - Wherever the typing of a name stops, what's shown finds the name. More keys never bring in a name

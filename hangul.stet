@@ -8,6 +8,6 @@ part src/text, src/endings, src/quotes, src/numbers, src/particles
 part src/templates, src/insertions
 part src/keyboard, src/matching, src/ranking, src/searching
 part proofs/text, proofs/typing, proofs/sounds, proofs/particles, proofs/messages, proofs/filling
-part proofs/parentheses, proofs/cuts, proofs/finding, proofs/retrying
+part proofs/parentheses, proofs/values, proofs/cuts, proofs/finding, proofs/retrying
 
 must not panic

@@ -31,36 +31,6 @@ proof fn insertions_are_values(parts: [Part], values: [(Str, Str)]) {
   if not parts.is_empty() { insertions_are_values(parts[..parts.size - 1], values) }
 }
 
-proof fn only_strays_hide_a_sound(
-  text: [Char],
-  has_stray_quote: Bool,
-  insertions: [(Int, Int)],
-  message: [u8],
-) {
-  spec sound = sound_behind_marks(text, has_stray_quote, insertions)
-
-  require encoded(text).is_prefix_of(message)
-
-  claim sound == sound_behind_marks(text, has_stray_quote, [])
-    or (sound is none and not hold_no_strays(insertions, message))
-
-  decreases text.size
-
-  if text.last() is some(last) {
-    spec before = text[..text.size - 1]
-    only_strays_hide_a_sound(before, true, insertions, message)
-    only_strays_hide_a_sound(before, false, insertions, message)
-    if last == ')' and opening_parenthesis(before, []) is some(at) {
-      encoding_is_cut(before, at)
-      only_strays_hide_a_sound(before[..at], has_stray_quote, insertions, message)
-      if hold_no_strays(insertions, message) {
-        encoding_adds_no_parenthesis(before[at + 1..])
-        pair_is_not_split(message, encoded(before[..at]).size, encoded(before).size, insertions)
-      }
-    }
-  }
-}
-
 proof fn pair_is_not_split(message: [u8], opening: Int, closing: Int, insertions: [(Int, Int)]) {
   require 0 <= opening < closing < message.size
   require message[opening] == '(' and message[closing] == ')'

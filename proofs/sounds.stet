@@ -32,8 +32,8 @@ spec fn sound_behind_marks(
     return none
   }
 
-  if not is_invisible(last) and is_first_in_value(before, insertions) { return none }
   if is_closing_mark(last) or is_invisible(last) {
+    if not is_invisible(last) and is_first_in_value(before, insertions) { return none }
     return sound_behind_marks(
       before,
       has_stray_quote or is_stray_quote(before, last, insertions),
@@ -44,8 +44,9 @@ spec fn sound_behind_marks(
   if last != ')' { return none }
 
   at = try opening_parenthesis(before, insertions)
-  if at > 0 and is_first_in_value(before[..at], insertions) { return none }
-  sound_behind_marks(if at == 0 { before } else { before[..at] }, has_stray_quote, insertions)
+  said = if at == 0 { before } else { before[..at] }
+  if is_first_in_value(said, insertions) { return none }
+  sound_behind_marks(said, has_stray_quote, insertions)
 }
 
 // The ( that pairs with a ) after this text.
@@ -219,6 +220,31 @@ spec fn digits_sound(digits: [Char]) -> Ending? {
   )
 }
 
+// Each [ that's remembered, and that's still in the text, is its nearest and starts a word.
+spec fn Brackets.are_right_for(self, text: Str, insertions: [(Int, Int)]) -> Bool {
+  (if @through_nearest is some(start) and start.size <= text.size {
+    ends_at_last_bracket(start, text) and not is_in_footnote(chars_of(text))
+  })
+    and if @through_own is some(start) and start.size <= text.size {
+      ends_at_own_bracket(start, text, insertions) and not is_in_footnote(chars_of(start))
+    }
+}
+
+proof fn brackets_stay_right(
+  brackets: Brackets,
+  shorter: Str,
+  text: Str,
+  insertions: [(Int, Int)],
+) {
+  require text.starts_with(shorter) and brackets.are_right_for(text, insertions)
+  claim brackets.are_right_for(shorter, insertions)
+
+  if brackets.through_nearest is some(start) { bracket_stays_last(start, shorter, text) }
+  if brackets.through_own is some(start) {
+    own_bracket_stays_last(start, shorter, text, insertions)
+  }
+}
+
 spec fn ends_at_last_bracket(start: Str, text: Str) -> Bool {
   text.starts_with(start)
     and chars_of(start).size == suffix_start(chars_of(text), char => char != '[')
@@ -233,6 +259,34 @@ proof fn bracket_stays_last(start: Str, shorter: Str, text: Str) {
   }
 
   if text.starts_with(start) and start.size <= shorter.size { chars_of_prefix(start, shorter) }
+}
+
+spec fn ends_at_own_bracket(start: Str, text: Str, insertions: [(Int, Int)]) -> Bool {
+  text.starts_with(start) and chars_of(start) == up_to_own_bracket(chars_of(text), insertions)
+}
+
+// Nor does cutting it after the template's last [ change what the template's ] would close.
+proof fn own_bracket_stays_last(start: Str, shorter: Str, text: Str, insertions: [(Int, Int)]) {
+  require text.starts_with(shorter)
+  claim if ends_at_own_bracket(start, text, insertions) and start.size <= shorter.size {
+    ends_at_own_bracket(start, shorter, insertions)
+  }
+
+  if ends_at_own_bracket(start, text, insertions) and start.size <= shorter.size {
+    chars_of_prefix(start, shorter)
+    chars_of_prefix(shorter, text)
+    own_bracket_is_kept(chars_of(text), chars_of(shorter).size, insertions)
+  }
+}
+
+proof fn own_bracket_is_kept(text: [Char], end: Int, insertions: [(Int, Int)]) {
+  require up_to_own_bracket(text, insertions).size <= end <= text.size
+  claim up_to_own_bracket(text[..end], insertions) == up_to_own_bracket(text, insertions)
+  decreases text.size
+
+  if text.find_last_where(char => char == '[') is some(at) and end <= at {
+    own_bracket_is_kept(text[..at], end, insertions)
+  }
 }
 
 proof fn commas_are_dropped(number: Str, digits: Str) {

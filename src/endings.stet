@@ -32,14 +32,12 @@ fn ending_with(word: Str, insertions: [Insertion]) -> Ending? {
   claim terminates
   claim result == sound_with(chars_of(word), insertions)
 
-  var rest = word, may_have_unit = false, through_bracket = word, through_own_bracket = word
+  var rest = word, may_have_unit = false, brackets = Brackets {}
   while pop_char(edit rest) is some(char) {
     invariant rest.size <= word.size and rest == word.bytes[..rest.size]
     invariant sound_behind_marks(chars_of(rest), may_have_unit, insertions)
       == sound_with(chars_of(word), insertions)
-    invariant if through_bracket.size < rest.size {
-      ends_at_last_bracket(through_bracket, rest) and not is_in_footnote(chars_of(rest))
-    }
+    invariant brackets.are_right_for(rest, insertions)
 
     if hangul_ending(char) is some(sound) { return sound }
     if char.is_digit() {
@@ -49,24 +47,19 @@ fn ending_with(word: Str, insertions: [Insertion]) -> Ending? {
     // 27" ends with 인치, and 6' with 피트.
     if closes_nothing(rest, char, insertions) { may_have_unit = true }
 
-    // Each [ is only looked for once, or a long run of ] would take quadratic time.
-    proof bracket_stays_last(through_bracket, rest, word.first_bytes(rest.size + char.utf8_size()))
-    if char == ']' and rest.size < through_bracket.size {
-      through_bracket = try through_opening_bracket(rest)
-    }
-
-    // A value's [ mustn't hide the one that the template's ] belongs to.
-    if char == ']'
-        and rest.size < through_own_bracket.size
-        and insertion_at(insertions, rest.size) is none {
-      through_own_bracket = try through_opening_bracket(through_template_bracket(rest, insertions))
-    }
+    proof brackets_stay_right(
+      brackets,
+      rest,
+      word.first_bytes(rest.size + char.utf8_size()),
+      insertions,
+    )
+    if char == ']' and brackets.may_end_footnote(rest, insertions) { return none }
 
     // A date such as 2027. 1. 2. ends with an unwritten 일.
     if char == '.' and ends_with_digit(rest) { return none }
     if char == ')' {
       said = try said_before_parenthesis(rest, insertions)
-      proof bracket_stays_last(through_bracket, said, rest)
+      proof brackets_stay_right(brackets, said, rest, insertions)
       rest = said
     } else if not is_silent(char) {
       break

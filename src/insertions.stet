@@ -25,6 +25,15 @@ fn insertion_at(insertions: [Insertion], at: Size) -> Int? {
   if start <= at { index } else { none }
 }
 
+// Takes the message up to a mark. Returns true if the template wrote the mark.
+fn is_in_template(before: Str, insertions: [Insertion]) -> Bool {
+  proved require are_in_order(insertions)
+  claim result == is_from_template(chars_of(before), insertions)
+
+  proof text_encodes(before)
+  insertion_at(insertions, before.size) is none
+}
+
 // Takes the message up to each of two marks. Returns true if both come from one insertion of a
 // value, or both from the template.
 fn have_one_source(to_opening: Str, to_closing: Str, insertions: [Insertion]) -> Bool {
@@ -42,7 +51,10 @@ fn starts_a_value(before: Str, insertions: [Insertion]) -> Bool {
   proved require are_in_order(insertions)
   claim result == is_first_in_value(chars_of(before), insertions)
 
+  proof text_encodes(before)
   index = insertion_at(insertions, before.size) else return false
   (visible, _) = split_suffix_where(before, char => unicode.is_default_ignorable(char))
+  proof text_encodes(visible)
+  prove chars_of(visible) == chars_of(before)[..suffix_start(chars_of(before), is_invisible)]
   visible.size <= insertions[index].0
 }

@@ -35,6 +35,37 @@ table opening_quote(closing: Char) -> Char? {
   else => none
 }
 
+// A text up to the [ that was last found to start a word, and up to the last such [ of the
+// template's. Each [ is only looked for once, or a long run of ] would take quadratic time.
+type Brackets { through_nearest: Str? = none, through_own: Str? = none }
+
+// Takes the text before a ]. Returns true if the nearest [ doesn't start a word, or if the template
+// wrote the ] and its own nearest [ doesn't.
+fn Brackets.may_end_footnote(edit self, before: Str, insertions: [Insertion]) -> Bool {
+  from before, insertions
+  proved require are_in_order(insertions) and @are_right_for(before, insertions)
+  claim result
+    == (is_in_footnote(chars_of(before)) or is_in_own_footnote(chars_of(before), insertions))
+  claim result or @are_right_for(before, insertions)
+
+  if not is_still_ahead(@through_nearest, before) {
+    @through_nearest = through_opening_bracket(before) else return true
+  }
+
+  if not is_still_ahead(@through_own, before) and is_in_template(before, insertions) {
+    through_own = through_template_bracket(before, insertions)
+    if through_opening_bracket(through_own) is none { return true }
+    @through_own = through_own
+  }
+
+  false
+}
+
+// Returns true if a [ has been found, and reading backward hasn't passed it yet.
+fn is_still_ahead(through_bracket: Str?, unread: Str) -> Bool {
+  through_bracket is some(start) and start.size <= unread.size
+}
+
 // Takes the text before a ], and returns it up to and including the nearest [, or "" if there's no
 // [. Returns none if that [ doesn't start a word, since it may open a footnote mark or an index.
 fn through_opening_bracket(before: Str) -> Str? {
@@ -58,13 +89,14 @@ fn through_template_bracket(message: Str, insertions: [Insertion]) -> Str {
 
   var rest = message
   loop {
+    invariant message.starts_with(rest)
+    invariant up_to_own_bracket(chars_of(rest), insertions)
+      == up_to_own_bracket(chars_of(message), insertions)
     decreases rest.size
 
     (through_bracket, _) = split_suffix_where(rest, char => char != '[')
     rest = through_bracket
-    if pop_char(edit rest) is none or insertion_at(insertions, rest.size) is none {
-      return through_bracket
-    }
+    if pop_char(edit rest) is none or is_in_template(rest, insertions) { return through_bracket }
   }
 }
 

@@ -1,0 +1,169 @@
+// Relates the marks of a message to the values in it.
+
+part of hangul
+
+spec fn is_quote_or_bracket(char: Char) -> Bool { char is '"' | '\'' | '“' | '”' | '‘' | '’' | '[' }
+
+spec fn may_be_passed_over(char: Char) -> Bool {
+  not is_invisible(char) and (is_closing_mark(char) or char is '(' | ')')
+}
+
+// True if a value has no quote and no [, and doesn't start with a closing mark or a parenthesis.
+spec fn is_plain(value: [Char]) -> Bool {
+  every at in 0..value.size {
+    not is_quote_or_bracket(value[at])
+      and (not may_be_passed_over(value[at]) or value[..at].any(char => not is_invisible(char)))
+  }
+}
+
+spec fn are_plain(values: [(Str, Str)]) -> Bool {
+  every value in values { is_plain(chars_of(value.1)) }
+}
+
+spec fn holds_plain_value(insertion: (Int, Int), message: [u8]) -> Bool {
+  0 <= insertion.0 <= insertion.1 <= message.size
+    and is_utf8(message[insertion.0..insertion.1])
+    and is_plain(decoded(message[insertion.0..insertion.1]))
+}
+
+proof fn insertions_are_plain(parts: [Part], values: [(Str, Str)]) {
+  require are_plain(values)
+  claim every insertion in insertions_in(parts, values) {
+    holds_plain_value(insertion, message_of(parts, values))
+  }
+
+  if parts.last() is some(part) {
+    insertions_are_plain(parts[..parts.size - 1], values)
+    if part is :value(name) and values.find_where(value => value.0 == name) is some(at) {
+      text_decodes(values[at].1)
+    }
+  }
+}
+
+// What plain values mean for one character of the message.
+spec fn is_plain_at(text: [Char], at: Int, insertions: [(Int, Int)]) -> Bool {
+  not (0 <= at < text.size)
+    or ((not is_quote_or_bracket(text[at]) or is_from_template(text[..at], insertions))
+      and not (may_be_passed_over(text[at]) and is_first_in_value(text[..at], insertions)))
+}
+
+proof fn encoding_grows(text: [Char], a: Int, b: Int) {
+  require 0 <= a <= text.size and 0 <= b <= text.size
+  claim (a < b) == (encoded(text[..a]).size < encoded(text[..b]).size)
+
+  if a < b { encoding_is_cut(text[..b], a) } else if b < a { encoding_is_cut(text[..a], b) }
+}
+
+proof fn value_is_plain_at(text: [Char], start: Int, end: Int, at: Int) {
+  require 0 <= start <= end <= text.size and 0 <= at < text.size
+  require is_plain(text[start..end])
+  claim is_plain_at(text, at, [(encoded(text[..start]).size, encoded(text[..end]).size)])
+
+  encoding_grows(text, at, start)
+  encoding_grows(text, at, end)
+  encoding_grows(text, start, suffix_start(text[..at], is_invisible))
+}
+
+proof fn insertion_is_plain_at(message: Str, insertion: (Int, Int), at: Int) {
+  require holds_plain_value(insertion, message)
+  claim is_plain_at(chars_of(message), at, [insertion])
+
+  (start, end) = insertion
+  if start < end and 0 <= at < chars_of(message).size {
+    prove message.is_boundary(start)
+    prove is_utf8(message.bytes[..end]) by {
+      utf8_join(message[..start], message.bytes[start..end])
+    }
+
+    prove message.is_boundary(end)
+    chars_of_joined(message[..start], message[start..end], message[..end])
+    chars_of_prefix(message[..end], message)
+    text_decodes(message[start..end])
+    text_encodes(message[..start])
+    text_encodes(message[..end])
+    spec first = chars_of(message[..start]).size
+    spec last = chars_of(message[..end]).size
+    prove chars_of(message)[..first] == chars_of(message[..start])
+    prove chars_of(message)[..last] == chars_of(message[..end])
+    prove chars_of(message)[first..last] == chars_of(message[start..end])
+    value_is_plain_at(chars_of(message), first, last, at)
+  }
+}
+
+proof fn message_is_plain_at(message: Str, insertions: [(Int, Int)], at: Int) {
+  require every insertion in insertions { holds_plain_value(insertion, message) }
+  claim is_plain_at(chars_of(message), at, insertions)
+
+  prove every insertion in insertions { is_plain_at(chars_of(message), at, [insertion]) } by {
+    insertion_is_plain_at(message, insertion, at)
+  }
+}
+
+// Reading a message as its values and its template can only take a sound away.
+proof fn values_only_hide_a_sound(
+  text: [Char],
+  is_stray: Bool,
+  was_stray: Bool,
+  insertions: [(Int, Int)],
+) {
+  require is_stray or not was_stray
+  claim sound_behind_marks(text, is_stray, insertions) is none
+    or sound_behind_marks(text, is_stray, insertions) == sound_behind_marks(text, was_stray, [])
+  decreases text.size
+
+  if text.last() is some(last) {
+    spec before = text[..text.size - 1]
+    values_only_hide_a_sound(
+      before,
+      is_stray or is_stray_quote(before, last, insertions),
+      was_stray or is_stray_quote(before, last, []),
+      insertions,
+    )
+    own_footnote_is_a_footnote(before, [])
+    if last == ')' and opening_parenthesis(before, []) is some(at) {
+      values_only_hide_a_sound(before[..at], is_stray, was_stray, insertions)
+    }
+  }
+}
+
+proof fn own_footnote_is_a_footnote(before: [Char], insertions: [(Int, Int)]) {
+  require every at in 0..before.size {
+    before[at] != '[' or is_from_template(before[..at], insertions)
+  }
+
+  claim is_in_footnote(up_to_own_bracket(before, insertions)) == is_in_footnote(before)
+}
+
+proof fn plain_values_hide_no_sound(
+  text: [Char],
+  has_stray_quote: Bool,
+  insertions: [(Int, Int)],
+  message: [u8],
+) {
+  require encoded(text).is_prefix_of(message) and hold_no_strays(insertions, message)
+  require every at in 0..text.size { is_plain_at(text, at, insertions) }
+
+  claim sound_behind_marks(text, has_stray_quote, insertions)
+    == sound_behind_marks(text, has_stray_quote, [])
+
+  decreases text.size
+
+  if text.last() is some(last) {
+    spec before = text[..text.size - 1]
+    plain_values_hide_no_sound(before, true, insertions, message)
+    plain_values_hide_no_sound(before, false, insertions, message)
+    own_footnote_is_a_footnote(before, insertions)
+    own_footnote_is_a_footnote(before, [])
+    prove is_plain_at(text, before.size, insertions)
+    prove is_stray_quote(before, last, insertions) == is_stray_quote(before, last, [])
+    if last == ')' and opening_parenthesis(before, []) is some(at) {
+      encoding_is_cut(before, at)
+      plain_values_hide_no_sound(before[..at], has_stray_quote, insertions, message)
+      encoding_adds_no_parenthesis(before[at + 1..])
+      pair_is_not_split(message, encoded(before[..at]).size, encoded(before).size, insertions)
+      prove opening_parenthesis(before, insertions) == at
+      prove is_plain_at(text, at, insertions)
+      prove not is_first_in_value(before[..at], insertions)
+    }
+  }
+}
