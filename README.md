@@ -188,6 +188,9 @@ Templates:
 - Both forms are shown too if finding the sound passes over the whole of a value that can be seen,
   other than in the template's aside, or meets a `]` of the template's whose own nearest `[` doesn't
   start a word.
+- So whatever is written before it, a value that can be seen and has no digit is followed by the
+  particle that it gets alone, or by both forms. One that ends with inches or feet, and has no earlier
+  quote of its own, is followed by both forms. These two are proved for `{이/가}`.
 
 Searching:
 - Wherever the typing of a name stops, what's shown finds the name. More keys never bring in a name

@@ -84,22 +84,11 @@ pub proof fn stray_closing_parenthesis_gets_both_forms(
     fill(longer, values) == message + value + "이(가)"
   }
 
-  parts_are_joined(template, `{a}{이/가}`)
-  prove parts_of(`{a}{이/가}`) == [Part.value("a".bytes), Part.particle(:i_ga)] by {
-    field_is_read("a")
-    field_is_read("이/가")
-    forms_are_read(:i_ga, "이", "가")
-    parts_are_joined(`{a}`, `{이/가}`)
-  }
-
   if fill(template, values) returns message and parts_of(template) is some(parts) {
-    spec with_value = parts + [Part.value("a".bytes)]
-    prove message_of(with_value, values) == message.bytes + value
-    prove insertions_in(with_value, values).has((message.size, message.size + value.size))
+    spec insertions = insertions_in(parts + [Part.value("a".bytes)], values)
+    particle_follows_value(longer, template, values, value)
     texts_are_joined(message, value)
-    stray_closing_is_split(chars_of(message), chars_of(value), insertions_in(with_value, values))
-    prove message_of(with_value + [Part.particle(:i_ga)], values)
-      == message.bytes + value + "이(가)"
+    stray_closing_is_split(chars_of(message), chars_of(value), insertions)
   }
 }
 
@@ -141,6 +130,98 @@ pub proof fn stray_opening_parenthesis_gets_both_forms(
     prove decoded(")") == [')']
     prove decoded(message_of(closed, values)) == chars_of(message) + chars_of(value) + [')']
     prove message_of(closed + [Part.particle(:i_ga)], values) == message.bytes + value + ")이(가)"
+  }
+}
+
+// A value can't take another word's particle, whatever was written before it. Digits are left out,
+// since a number is read across values.
+pub proof fn value_gets_its_own_particle_or_both(
+  longer: Str,
+  template: Str,
+  values: [(Str, Str)],
+  value: Str,
+) {
+  require longer == template + `{a}{이/가}`
+  require values.has(("a", value)) and times_given("a", values) == 1
+  require chars_of(value).any(char => not is_invisible(char))
+  require every char in chars_of(value) { char is not '0'..='9' }
+
+  claim if fill(template, values) returns message {
+    fill(longer, values) == message + attach(value, :i_ga)
+      or fill(longer, values) == message + value + "이(가)"
+  }
+
+  if fill(template, values) returns message and parts_of(template) is some(parts) {
+    spec insertions = insertions_in(parts + [Part.value("a".bytes)], values)
+    particle_follows_value(longer, template, values, value)
+    texts_are_joined(message, value)
+    sound_is_the_values(
+      chars_of(message),
+      chars_of(value),
+      (message.size, message.size + value.size),
+      insertions,
+      false,
+      false,
+    )
+  }
+}
+
+// A value that ends with inches or feet gets both forms, whatever quotes were left open before it.
+pub proof fn measure_gets_both_forms(
+  longer: Str,
+  template: Str,
+  values: [(Str, Str)],
+  value: Str,
+  before: [Char],
+  digit: Char,
+  mark: Char,
+) {
+  require longer == template + `{a}{이/가}`
+  require values.has(("a", value)) and times_given("a", values) == 1
+  require chars_of(value) == before + [digit, mark]
+  require digit is '0'..='9' and mark is '"' | '\'' | '’' | '”'
+  require every char in before { char is not '"' | '\'' | '‘' | '“' }
+
+  claim if fill(template, values) returns message {
+    fill(longer, values) == message + value + "이(가)"
+  }
+
+  if fill(template, values) returns message and parts_of(template) is some(parts) {
+    spec insertions = insertions_in(parts + [Part.value("a".bytes)], values)
+    particle_follows_value(longer, template, values, value)
+    texts_are_joined(message, value)
+    unit_mark_is_stray(chars_of(message), before + [digit], mark, insertions)
+    prove sound_with(chars_of(message) + chars_of(value), insertions) is none
+  }
+}
+
+proof fn particle_follows_value(longer: Str, template: Str, values: [(Str, Str)], value: Str) {
+  require longer == template + `{a}{이/가}`
+  require values.has(("a", value)) and times_given("a", values) == 1
+
+  claim if fill(template, values) returns message and parts_of(template) is some(parts) {
+    insertions = insertions_in(parts + [Part.value("a".bytes)], values)
+    sound = sound_with(chars_of(message) + chars_of(value), insertions)
+    insertions.has((message.size, message.size + value.size))
+      and fill(longer, values) == message + value + Particle.i_ga.after_sound(sound)
+  }
+
+  parts_are_joined(template, `{a}{이/가}`)
+  prove parts_of(`{a}{이/가}`) == [Part.value("a".bytes), Part.particle(:i_ga)] by {
+    field_is_read("a")
+    field_is_read("이/가")
+    forms_are_read(:i_ga, "이", "가")
+    parts_are_joined(`{a}`, `{이/가}`)
+  }
+
+  if fill(template, values) returns message and parts_of(template) is some(parts) {
+    spec with_value = parts + [Part.value("a".bytes)]
+    spec sound = sound_with(chars_of(message) + chars_of(value), insertions_in(with_value, values))
+    prove message_of(with_value, values) == message.bytes + value
+    prove insertions_in(with_value, values).has((message.size, message.size + value.size))
+    texts_are_joined(message, value)
+    prove message_of(with_value + [Part.particle(:i_ga)], values)
+      == message.bytes + value + Particle.i_ga.after_sound(sound)
   }
 }
 

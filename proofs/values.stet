@@ -167,3 +167,85 @@ proof fn plain_values_hide_no_sound(
     }
   }
 }
+
+proof fn unit_mark_is_stray(start: [Char], number: [Char], mark: Char, insertions: [(Int, Int)]) {
+  require insertions.has((encoded(start).size, encoded(start + number + [mark]).size))
+  require mark is '"' | '\'' | '’' | '”'
+  require every char in number { char is not '"' | '\'' | '‘' | '“' }
+  claim is_stray_quote(start + number, mark, insertions)
+
+  if opening_quote_in(start + number, mark) is some(at) {
+    prove at < start.size
+    encoding_is_cut(start, at)
+  }
+}
+
+// `unread` is the part of a value that's left once some marks and asides have been passed over.
+proof fn sound_is_the_values(
+  start: [Char],
+  unread: [Char],
+  insertion: (Int, Int),
+  insertions: [(Int, Int)],
+  is_stray: Bool,
+  is_stray_alone: Bool,
+) {
+  spec sound = sound_behind_marks(start + unread, is_stray, insertions)
+
+  require insertions.has(insertion)
+  require insertion.0 == encoded(start).size and encoded(start + unread).size <= insertion.1
+  require unread.any(char => not is_invisible(char))
+  require every char in unread { char is not '0'..='9' }
+
+  claim sound is none or sound == sound_behind_marks(unread, is_stray_alone, [])
+
+  decreases unread.size
+
+  spec last = unread[unread.size - 1]
+  spec before = unread[..unread.size - 1]
+  prove start + unread == start + before + [last]
+  prove holds(insertion, encoded(start + before).size)
+  if before.any(char => not is_invisible(char)) {
+    sound_is_the_values(
+      start,
+      before,
+      insertion,
+      insertions,
+      is_stray or is_stray_quote(start + before, last, insertions),
+      is_stray_alone or is_stray_quote(before, last, []),
+    )
+    sound_is_the_values(start, before, insertion, insertions, is_stray, is_stray_alone)
+  } else {
+    invisible_start_is_first(start, before, insertion, insertions)
+  }
+
+  own_footnote_is_a_footnote(before, [])
+  prove if is_in_footnote(before) { is_in_footnote(start + before) }
+  prove if last_except(before, is_invisible) is some(char) { char is not '0'..='9' }
+  if last == ')' and opening_parenthesis(start + before, insertions) is some(at) {
+    if at < start.size { encoding_is_cut(start, at) }
+    prove at >= start.size
+    spec said = before[..at - start.size]
+    prove (start + before)[..at] == start + said
+    prove opening_parenthesis(before, []) == said.size
+    encoding_is_cut(start + before, at)
+    if said.any(char => not is_invisible(char)) {
+      sound_is_the_values(start, said, insertion, insertions, is_stray, is_stray_alone)
+    } else {
+      invisible_start_is_first(start, said, insertion, insertions)
+    }
+  }
+}
+
+proof fn invisible_start_is_first(
+  start: [Char],
+  hidden: [Char],
+  insertion: (Int, Int),
+  insertions: [(Int, Int)],
+) {
+  require insertions.has(insertion)
+  require insertion.0 == encoded(start).size and encoded(start + hidden).size < insertion.1
+  require every char in hidden { is_invisible(char) }
+  claim is_first_in_value(start + hidden, insertions)
+
+  encoding_grows(start + hidden, start.size, suffix_start(start + hidden, is_invisible))
+}
