@@ -48,7 +48,6 @@ test "a match may be anywhere, and ignores white space and the case of A to Z" {
   expect shown("ktx ㅅ", "KTX산천") == "|KTX산|천"
   expect shown("\u{3000}A\tB ", "\u{a0}a\r\nb\u{2003}") == "\u{a0}|a\r\nb|\u{2003}"
   expect shown("\u{c9}", "\u{e9}") is none
-  expect shown("서울", "서\u{200b}울") is none
 }
 
 test "a query with no keys finds any name" {
@@ -129,6 +128,30 @@ test "a query with no keys finds every name, in the list's order" {
   expect listed(each("", "  "), ["가", "", "나"]) == [(0, "||가"), (1, "||"), (2, "||나")]
   expect listed("ㄱ", ["가", "", "나"]) == [(0, "|가|")]
   expect listed(each("ㄱ", ""), []) == []
+}
+
+test "an invisible character hides no name, whether the name or the query holds it" {
+  expect shown(each("강남", "ㄱㄴ", "rkdska"), "강\u{200b}남역") == "|강\u{200b}남|역"
+  expect shown("서울", "서\u{200b}울") == "|서\u{200b}울|"
+  expect shown("\u{2068}강남\u{2069}", "강남") == "|강남|"
+  expect listed("\u{200b}", ["가", "", "\u{200b}"]) == [(0, "||가"), (1, "||"), (2, "||\u{200b}")]
+}
+
+test "a name ranks as if its invisible characters weren't there" {
+  expect listed("강남", ["신\u{200b}강남", "신 \u{200b}강남", "강남역", "\u{feff}강남\u{200b}"])
+    == [
+      (3, "\u{feff}|강남|\u{200b}"),
+      (2, "|강남|역"),
+      (1, "신 \u{200b}|강남|"),
+      (0, "신\u{200b}|강남|"),
+    ]
+}
+
+const england = "🏴\u{e0067}\u{e0062}\u{e0065}\u{e006e}\u{e0067}\u{e007f}"
+const scotland = "🏴\u{e0067}\u{e0062}\u{e0073}\u{e0063}\u{e0074}\u{e007f}"
+
+test "the tags of a regional flag have to match" {
+  expect listed(england, [scotland, "🏴", england]) == [(2, "|{england}|")]
 }
 
 test "keys that were pressed in English find what they type in Korean" {
