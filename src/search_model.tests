@@ -3,6 +3,7 @@
 
 import hangul { decompose }
 import unicode
+import ./characters { is_visible }
 
 // Returns the rank of a name's best match, and its pieces with bars between them.
 pub fn model_match(query: Str, name: Str) -> (Int, Text)? {
@@ -29,8 +30,8 @@ fn model_try(query: Str, name: Str) -> (Int, Text)? {
   var matches = List<(Int, Text)>()
   for start in 0..characters.size {
     for end in start + 1..=characters.size {
-      if is_white(characters[start]) or is_white(characters[end - 1]) { continue }
-      run = characters[start..end].filter(character => not is_white(character))
+      if is_ignored(characters[start]) or is_ignored(characters[end - 1]) { continue }
+      run = characters[start..end].filter(character => not is_ignored(character))
       if not can_use_up(run, keys) { continue }
 
       before = characters[..start].join("")
@@ -44,10 +45,16 @@ fn model_try(query: Str, name: Str) -> (Int, Text)? {
   try matches.sorted_by(((rank, _)) => rank).first()
 }
 
-fn is_white(text: Str) -> Bool { text.chars.all(char => char.is_space()) }
+pub fn model_is_unseen(char: Char) -> Bool {
+  not is_visible(char) and not (0xe0020 <= Int(char) <= 0xe007f)
+}
+
+fn is_ignored(text: Str) -> Bool {
+  text.chars.all(char => char.is_space() or model_is_unseen(char))
+}
 
 fn model_keys(text: Str) -> List<Char> {
-  decompose(text.lower_ascii()).chars.filter(key => not key.is_space())
+  decompose(text.lower_ascii()).chars.filter(key => not is_ignored("{key}"))
 }
 
 fn is_block(text: Str) -> Bool { unicode.nfc(text).char_list() is ['가'..='힣'] }
@@ -80,11 +87,12 @@ fn can_use_up(run: [Text], keys: [Char]) -> Bool {
 }
 
 fn model_place(before: Str, after: Str) -> Int {
-  if is_white(before) {
-    return if is_white(after) { 1 } else { 2 }
+  if is_ignored(before) {
+    return if is_ignored(after) { 1 } else { 2 }
   }
 
-  previous = before.chars.last() else panic("an empty text is all white space")
+  previous = before.char_list().last_where(char => not model_is_unseen(char))
+    else panic("this isn't all ignored")
   is_punctuation = unicode.category(previous) is :connector_punctuation | :dash_punctuation
     | :open_punctuation | :close_punctuation | :initial_punctuation | :final_punctuation
     | :other_punctuation

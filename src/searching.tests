@@ -1,6 +1,6 @@
 import unicode
 import ./characters { all_texts, chars_where }
-import ./search_model { english_keys, korean_keys, model_in_korean, model_match }
+import ./search_model { english_keys, korean_keys, model_in_korean, model_is_unseen, model_match }
 
 fn with_bars(pieces: Highlight) -> Text { "{pieces.before}|{pieces.matched}|{pieces.after}" }
 
@@ -216,8 +216,10 @@ test "a name gets its second try whatever else is listed, and follows those foun
 }
 
 // These share their keys, so that random queries often match, and in several places.
-const name_parts = "고곡과곿가시ㄱㅅㄳㅗㅏㅘ\u{1100}\u{1169}\u{11a8}\u{119e}aA (+".char_list()
-const query_parts = "ㄱㅅㅗㅏ고\u{1100}A (".char_list()
+const name_parts =
+  "고곡과곿가시ㄱㅅㄳㅗㅏㅘ\u{1100}\u{1169}\u{11a8}\u{119e}aA (+\u{200b}".char_list()
+
+const query_parts = "ㄱㅅㅗㅏ고\u{1100}A (\u{200b}".char_list()
 
 type NamePicks = List<u8> where it.size <= 12
 type QueryPicks = List<u8> where it.size <= 4
@@ -269,6 +271,32 @@ fn expect_listed_as_modeled(query: Str, names: [Text]) {
 test "a list's results are a plain model's, in its order" {
   query = each("", "ㄱ", "고", "곡", "ㄱㄱ", "ㄱ고", "(")
   expect_listed_as_modeled(query, all_texts("고곡ㄱ (".char_list(), 3))
+}
+
+test "a list of names with invisible characters is a plain model's, in its order" {
+  query = each("ㄱ", "고", "ㄱㄱ", "ㄱ\u{200b}ㅗ", "r\u{2069}r", "\u{ad}", "고\u{e0067}")
+  expect_listed_as_modeled(query, all_texts("고 (\u{200b}\u{e0067}".char_list(), 4))
+}
+
+test "just white space and invisible characters are ignored, apart from a flag's tags" {
+  ignored = chars_where(char => char.is_space() or model_is_unseen(char))
+  expect chars_where(char => highlight("1{char}2", "12") is not none) == ignored
+  expect chars_where(char => shown("ㄱㅏ", "ㄱ{char}ㅏ") == "|ㄱ{char}ㅏ|") == ignored
+}
+
+fn without_unseen(text: Str) -> Text {
+  Text.from_chars(text.chars.filter(char => not model_is_unseen(char)))
+}
+
+// This doesn't go by the rules, but by what the user sees.
+test "queries and names that look the same give results that look the same" (
+  query_picks: QueryPicks,
+  name_picks: List<NamePicks>,
+) {
+  query = picked("ㄱㅗ고r \u{200b}\u{2068}".char_list(), query_picks)
+  names = name_picks.map(picks => picked("고곡ㄱr (\u{200b}\u{feff}\u{3164}".char_list(), picks))
+  expect listed(query, names).map(((position, pieces)) => (position, without_unseen(pieces)))
+    == listed(without_unseen(query), names.map(name => without_unseen(name)))
 }
 
 test "every character stands for what the keyboard's rows say" {
