@@ -92,8 +92,9 @@
   ignored inside the braces, so a no-break or full-width one is part of the name or the particle.
 - Templates come from the program's own authors, so a huge one may be slow. Values may come from
   anyone.
-- In a search, white space is Unicode's, so it includes the no-break and full-width spaces. Invisible
-  characters such as the zero-width space aren't white space, and have to be matched.
+- In a search, white space is Unicode's, so it includes the no-break and full-width spaces. The
+  invisible characters are those that particles pass over, which include the Hangul fillers.
+- An invisible character inside a decomposed block parts its letters, as a space would.
 - Punctuation is Unicode's category P. So a match after `_`, `-`, `·` or `(` ranks as one after
   punctuation, and a match after a symbol such as `+`, `~` or `<` doesn't.
 - A block in a name may be half decomposed, as 가 followed by the NFD final ㄱ is. That's one character

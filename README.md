@@ -82,8 +82,9 @@ a letter that isn't Hangul, as in 3 : 32, $ 3 and Level 3.
 
 ## Searching
 A query is read as the keys that type it, however the keyboard joined them, so 잇ㅅ is ㅇㅣㅅㅅ. White
-space is ignored in the query and the name, and A to Z match in either case. No query or name is
-refused.
+space is ignored in the query and the name, and so are invisible characters such as the zero-width
+space, apart from the tags that spell a regional flag (U+E0020 to U+E007F). A to Z match in either
+case. No query or name is refused.
 
 A match is an unbroken run of the name's characters, anywhere in it, that uses up the query's keys in
 order. A decomposed (NFD) block is one character. Each character takes all of its own keys, except
@@ -99,8 +100,11 @@ others. Within each of those two groups, the order is:
 3. It comes right after white space or punctuation.
 4. It's anywhere else.
 
+For that order, a name is read as if its ignored invisible characters weren't there, so one doesn't
+count as a space.
+
 A name's result is its best match, and of equals the earliest. Names that tie keep the list's order.
-A query that's empty or all white space finds every name, with the whole name in `after`.
+A query that's empty or all ignored finds every name, with the whole name in `after`.
 
 ### A keyboard that was left in English
 If a query doesn't find a name as it was typed, it gets a second try as if the keyboard had been in

@@ -2,11 +2,14 @@
 
 part of hangul
 
+import unicode
+
 // One character of a name, which is `start..end` of its Chars. Only a decomposed (NFD) block has
 // more than one Char.
 type Character { start: Size, end: Size, keys: List<Keystroke> }
 
-// The keys that a search compares. They leave out white space, and have A to Z in lower case.
+// The keys that a search compares. They leave out white space and invisible characters, and have A
+// to Z in lower case.
 fn search_keys(chars: [Char]) -> List<Keystroke> {
   claim result == searched(keys_for(chars))
 
@@ -16,13 +19,18 @@ fn search_keys(chars: [Char]) -> List<Keystroke> {
     invariant keys == searched(keys_for(chars[..at]))
 
     proof char_is_searched(char)
-    if not char.is_space() { push_keys(edit keys, char.lower_ascii()) }
+    if not char.is_space() and not is_unseen(char) { push_keys(edit keys, char.lower_ascii()) }
   }
 
   keys
 }
 
-// Returns a name's characters, apart from its white space.
+// The tags that spell a regional flag are invisible too, but they tell one flag from another.
+fn is_unseen(char: Char) -> Bool {
+  unicode.is_default_ignorable(char) and char is not '\u{e0020}'..='\u{e007f}'
+}
+
+// Returns a name's characters, apart from those that have no keys.
 fn characters_of(name: [Char]) -> List<Character> {
   claim lie_in(result, name)
   claim all_keys(result) == searched(keys_for(name))

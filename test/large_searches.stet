@@ -23,6 +23,8 @@ fn shapes() -> List<Shape> {
     Shape { query: "🙂".repeat(20), part: "🙂", end: "🙂", is_found: true },
     Shape { query: "·", part: "·", end: "·", is_found: true },
     Shape { query: "ㄱ", part: "\u{3000}", end: "가", is_found: true },
+    Shape { query: "ㄱ", part: "\u{200b}", end: "가", is_found: true },
+    Shape { query: "ㄱ", part: "가\u{200b}\u{2069}", end: "가", is_found: true },
 
     // These need the second try. With just one English key, both tries go far.
     Shape { query: "rhkfq".repeat(4), part: "괇", end: "괇", is_found: true },
