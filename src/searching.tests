@@ -154,6 +154,37 @@ test "the tags of a regional flag have to match" {
   expect listed(england, [scotland, "🏴", england]) == [(2, "|{england}|")]
 }
 
+test "an emoji is matched whole, even by just its first keys" {
+  expect shown("❤", "민준❤\u{fe0f}") == "민준|❤\u{fe0f}|"
+  expect shown("❤\u{fe0f}", "❤") == "|❤|"
+  expect shown(each("👩", "👩💻"), "👩\u{200d}💻") == "|👩\u{200d}💻|"
+  expect shown("1", "1\u{fe0f}\u{20e3}번") == "|1\u{fe0f}\u{20e3}|번"
+  expect shown("🇰", "🇰🇷🇺🇸") == "|🇰🇷|🇺🇸"
+  expect shown("🏴", england) == "|{england}|"
+}
+
+test "a match doesn't start inside an emoji" {
+  expect shown("💻", "👩\u{200d}💻") is none
+  expect shown("🏽", "👍🏽") is none
+  expect shown("🇷🇺", "🇰🇷🇺🇸") is none
+  expect shown("🇺🇸", "🇰🇷🇺🇸") == "🇰🇷|🇺🇸|"
+}
+
+test "only a match's last emoji may take just its first keys, and then the match isn't full" {
+  expect listed("👍", ["👍🏽", "좋아👍"]) == [(1, "좋아|👍|"), (0, "|👍🏽|")]
+  expect listed("❤", ["❤\u{fe0f}", "좋아❤"]) == [(0, "|❤\u{fe0f}|"), (1, "좋아|❤|")]
+  expect shown("👍좋", "👍🏽좋아") is none
+  expect shown("1번", "1\u{fe0f}\u{20e3}번") is none
+}
+
+test "an emoji takes the marks after it, but a letter or a plain digit doesn't" {
+  expect shown("👍", "👍\u{301}\u{200d}\u{200b}") == "|👍\u{301}\u{200d}|\u{200b}"
+  expect shown("#", "#\u{20e3}") == "|#\u{20e3}|"
+  expect shown("1", "1\u{301}") == "|1|\u{301}"
+  expect shown("가", "가\u{fe0f}") == "|가|\u{fe0f}"
+  expect shown("💻", "가\u{200d}💻") == "가\u{200d}|💻|"
+}
+
 test "keys that were pressed in English find what they type in Korean" {
   expect shown(each("r", "rk", "rkd"), "강남역") == "|강|남역"
   expect shown(each("rkds", "rkdska", "강ska"), "강남역") == "|강남|역"
