@@ -59,13 +59,27 @@ fn model_keys(text: Str) -> List<Char> {
 
 fn is_block(text: Str) -> Bool { unicode.nfc(text).char_list() is ['가'..='힣'] }
 
+const emoji_ranges =
+  unicode.property_ranges("Emoji") else panic("this is one of Unicode's properties")
+
+// Unicode counts the digits, # and * as emoji too, but they need a second part to be drawn as one.
+fn is_emoji(text: Str) -> Bool {
+  first = text.chars.first() else return false
+  is_listed = emoji_ranges.chunks(2).any(range => range[0] <= Int(first) <= range[1])
+  is_drawn = Int(first) > 127
+    or ["\u{fe0f}", "\u{20e3}", "\u{fe0e}\u{20e3}"].any(second => text[1..].starts_with(second))
+  is_listed and is_drawn
+}
+
 fn model_characters(name: Str) -> List<Text> {
-  var characters = List<Text>()
-  for char in name.chars {
-    if edit characters.last() is some(last) and is_block("{last}{char}") {
-      last.push_char(char)
+  var characters = List<Text>(), rest = name
+  while rest.chars.first() is some(char) {
+    next: Text = if is_emoji(rest) { unicode.first_graphemes(rest, 1) } else { "{char}" }
+    rest = rest[next.size..]
+    if edit characters.last() is some(last) and is_block("{last}{next}") {
+      last.add(next)
     } else {
-      characters.push("{char}")
+      characters.push(next)
     }
   }
 

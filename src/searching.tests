@@ -330,6 +330,77 @@ test "queries and names that look the same give results that look the same" (
     == listed(without_unseen(query), names.map(name => without_unseen(name)))
 }
 
+const emoji_parts = "👩🏽\u{200d}\u{fe0f}🇰🇷1\u{20e3}".char_list()
+
+const emoji_neighbors =
+  "‼\u{fe0e}\u{e0067}\u{301}\u{903}\u{600}\u{200b} 고\u{1100}\u{1169}".char_list()
+
+test "a list of names with parts of emoji is a plain model's, in its order" {
+  query = each("👩", "👩👩", "👩🏽", "🏽", "🇰", "🇷🇰", "1", "1\u{20e3}", "\u{20e3}")
+  expect_listed_as_modeled(query, all_texts(emoji_parts, 4))
+}
+
+test "a query that's made from a name with emoji matches a plain model" (
+  picks: NamePicks,
+  kept: u64,
+) {
+  name = picked(emoji_parts + emoji_neighbors, picks)
+  var typed = ""
+  for at, key in decompose(name).char_list() {
+    if ((kept >> at) & 1) == 1 { typed.push_char(key) }
+    expect_as_modeled(typed, name)
+  }
+}
+
+const whole_emoji: List<Text> = [
+  "🙂",
+  "❤\u{fe0f}",
+  "©\u{fe0f}",
+  "👍🏽",
+  "👩🏽\u{200d}💻",
+  "👨\u{200d}👩\u{200d}👧",
+  "🏳\u{fe0f}\u{200d}🌈",
+  "🇰🇷",
+  "🇷🇺",
+  "🇺🇸",
+  england,
+  "1\u{fe0f}\u{20e3}",
+  "*\u{20e3}",
+]
+
+// This doesn't go by Unicode's rules, but by the emoji that the name was written with.
+test "no part of a name, used as a query, cuts one of its emoji" {
+  first = each(whole_emoji)
+  for second in whole_emoji {
+    for between in ["", "고", "1", " ", "\u{200b}"] {
+      name = first + between + second
+      cuts = [0, first.size, first.size + between.size, name.size]
+      chars = name.char_list()
+      for start in 0..chars.size {
+        for end in start + 1..=chars.size {
+          pieces = highlight(Text.from_chars(chars[start..end]), name) else continue
+          is_clean = cuts.has(pieces.before.size) and cuts.has(name.size - pieces.after.size)
+          expect (with_bars(pieces), is_clean) == (with_bars(pieces), true)
+        }
+      }
+    }
+  }
+}
+
+test "every emoji is matched with its variation selector, and no other character is" {
+  ranges = ["Emoji", "Extended_Pictographic"].flat_map(name => {
+    unicode.property_ranges(name) else panic("this is one of Unicode's properties")
+  })
+
+  var emoji = Set<Int>()
+  for range in ranges.chunks(2) {
+    for code in range[0]..=range[1] { emoji.add(code) }
+  }
+
+  expect chars_where(char => highlight("{char}", "{char}\u{fe0f}")?.after == "")
+    == chars_where(char => emoji.has(Int(char)))
+}
+
 test "every character stands for what the keyboard's rows say" {
   expect chars_where(char => on_korean_keyboard(char) != model_in_korean(char)) == ""
 }
