@@ -24,7 +24,7 @@
 9. While I type a name, it's found after every key. One more key never brings in a name that was
    missed before it.
 10. A result's three pieces, joined, are the name exactly as I gave it, and no cut falls inside a
-    modern block.
+    modern block or an emoji.
 11. A search of a list returns just the names that are found when asked about alone, each once, with
     the same pieces.
 12. No query or name is refused. With a query of up to 20 keys, a search of 100,000 names of 20
@@ -99,6 +99,10 @@
   punctuation, and a match after a symbol such as `+`, `~` or `<` doesn't.
 - A block in a name may be half decomposed, as 가 followed by the NFD final ㄱ is. That's one character
   too. Lone letters as a keyboard types them (ㄱㅏ) are a character each.
+- An emoji starts with one of Unicode's pictographs (such as © and ❤), half of a flag or a lone skin
+  tone. A digit, `#` or `*` only starts one before U+FE0F or a keycap. It runs to the end of its
+  grapheme, so it takes an accent or a joiner that follows it.
+- Any other character leaves a variation selector or a joiner after it out of the match.
 - A lone compound in a name, such as ㅄ or ㅘ, isn't a block. It takes both of its keys, unless it
   ends the match.
 - An old block in a name is read as its composed (NFC) form would be, a character at a time. An

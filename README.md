@@ -87,11 +87,13 @@ space, apart from the tags that spell a regional flag (U+E0020 to U+E007F). A to
 case. No query or name is refused.
 
 A match is an unbroken run of the name's characters, anywhere in it, that uses up the query's keys in
-order. A decomposed (NFD) block is one character. Each character takes all of its own keys, except
-that:
+order. A decomposed (NFD) block is one character. So is an emoji, a flag or a keycap, as far as
+Unicode's grapheme rules take it, and its keys are its parts, less those that are ignored. Each
+character takes all of its own keys, except that:
 - A block may take just its opening consonant, unless the query's next key is a vowel. So ㅊㅅ, 김ㅊㅅ
   and ㄱ철ㅅ find 김철수, but ㄱㅅ and 기철 don't.
-- The last character may take just its first keys, since it may be half typed. So 성 finds 서울.
+- The last character may take just its first keys, since it may be half typed. So 성 finds 서울, and
+  👍 finds all of 👍🏽.
 
 A match is full if each of its characters took all of its keys, and full matches come before all
 others. Within each of those two groups, the order is:

@@ -6,7 +6,7 @@ pub module
 part src/letters, src/syllables, src/decomposing, src/composing, src/initials
 part src/text, src/endings, src/quotes, src/numbers, src/particles
 part src/templates, src/insertions
-part src/keyboard, src/matching, src/ranking, src/searching
+part src/keyboard, src/emoji, src/matching, src/ranking, src/searching
 part proofs/text, proofs/typing, proofs/sounds, proofs/particles, proofs/messages, proofs/filling
 part proofs/parentheses, proofs/values, proofs/cuts, proofs/finding, proofs/retrying
 

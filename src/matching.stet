@@ -4,8 +4,8 @@ part of hangul
 
 import unicode
 
-// One character of a name, which is `start..end` of its Chars. Only a decomposed (NFD) block has
-// more than one Char.
+// One character of a name, which is `start..end` of its Chars. Only a decomposed (NFD) block or an
+// emoji has more than one Char.
 type Character { start: Size, end: Size, keys: List<Keystroke> }
 
 // The keys that a search compares. They leave out white space and invisible characters, and have A
@@ -35,6 +35,7 @@ fn characters_of(name: [Char]) -> List<Character> {
   claim lie_in(result, name)
   claim all_keys(result) == searched(keys_for(name))
 
+  tails = emoji_tails(name)
   var characters = List<Character>(), start = 0
   characters.reserve(name.size)
   while start < name.size {
@@ -42,7 +43,15 @@ fn characters_of(name: [Char]) -> List<Character> {
     invariant every character in characters { character.end <= start }
     invariant all_keys(characters) == searched(keys_for(name[..start]))
 
-    end = start + character_size(name[start..])
+    var end = start + character_size(name[start..])
+
+    // An emoji runs on to its last part.
+    while end < name.size and tails.get(end) == true {
+      invariant start < end and may_cut(name, end)
+
+      end += character_size(name[end..])
+    }
+
     keys = search_keys(name[start..end])
     if not keys.is_empty() { characters.push(Character { start, end, keys }) }
     start = end

@@ -70,7 +70,7 @@ spec fn is_listed_before(query: Str, names: [Text], earlier: Int, later: Int) ->
 // The query is read as the keys that type it, so its last block may be half typed, and any block
 // may be given by its opening consonant: 입구, 홍ㄷㅇㄱ and 홍대 입 all find 홍대입구. White space
 // and invisible characters are ignored, and A to Z match in either case. A query with no keys finds
-// any name, and puts all of it in `after`.
+// any name, and puts all of it in `after`. An emoji is matched whole, or not at all.
 //
 // If the query doesn't find the name as it was typed, it gets a second try as if the keyboard had
 // been in Korean, so rkdska finds 강남.

@@ -9,6 +9,8 @@ data Shape { query: Text, part: Text, end: Text, is_found: Bool }
 fn shapes() -> List<Shape> {
   almost = "{"ㄱ".repeat(19)}ㅎ"
   both_far = "{"ㄱ".repeat(19)}g"
+  keycap = "1\u{fe0f}\u{20e3}"
+  coder = "👩🏽\u{200d}💻"
   [
     Shape { query: "", part: "괇", end: "괇", is_found: true },
     Shape { query: "ㄱ", part: "괇", end: "괇", is_found: true },
@@ -25,6 +27,15 @@ fn shapes() -> List<Shape> {
     Shape { query: "ㄱ", part: "\u{3000}", end: "가", is_found: true },
     Shape { query: "ㄱ", part: "\u{200b}", end: "가", is_found: true },
     Shape { query: "ㄱ", part: "가\u{200b}\u{2069}", end: "가", is_found: true },
+    Shape { query: "🇰🇷".repeat(10), part: "🇰🇷", end: "🇰🇷", is_found: true },
+    Shape { query: "🇷🇰", part: "🇰🇷", end: "🇰🇷", is_found: false },
+    Shape { query: "1\u{20e3}".repeat(10), part: keycap, end: keycap, is_found: true },
+    Shape { query: coder.repeat(6), part: coder, end: coder, is_found: true },
+    Shape { query: almost, part: "괇", end: "❤\u{fe0f}", is_found: false },
+
+    // These names are each one emoji.
+    Shape { query: "👩".repeat(20), part: "👩\u{200d}", end: "👩", is_found: true },
+    Shape { query: "🏽", part: "🏽", end: "🏽", is_found: true },
 
     // These need the second try. With just one English key, both tries go far.
     Shape { query: "rhkfq".repeat(4), part: "괇", end: "괇", is_found: true },
