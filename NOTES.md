@@ -1,11 +1,7 @@
 # Notes
 
 ## Open questions
-- Should a list only get the second try (reading A to Z as Korean keys) when none of its names is
-  found as typed? The ticket can be read that way, but that breaks rules 9 and 11. In the list 강남,
-  rain, `r` would miss 강남, though it's found alone, and `rk` would then bring it in. So each name gets
-  its own second try, and `r` lists rain and then 강남. To have only rain, both rules would have to
-  change.
+None.
 
 ## Rules that must always hold
 1. Every modern syllable, and every word made of them, comes back as itself when I take it apart
@@ -107,9 +103,9 @@
   ends the match.
 - An old block in a name is read as its composed (NFC) form would be, a character at a time. An
   obsolete vowel in a query doesn't count as a vowel.
-- A name that a query doesn't find as typed gets a second try, in which each of the query's letters A
-  to Z is the Korean letter on its key. Names that are found as typed come before all of those, however
-  well the second try matches.
+- A name that a query doesn't find as typed gets its own second try, whatever else is in the list. In
+  it, each of the query's letters A to Z is the Korean letter on its key. Names that are found as typed
+  come before all of those, however well the second try matches.
 - A letter A to Z that's followed by a combining accent is still a key on the second try, since rule
   9 wouldn't let the accent bring in a name. Only an accented letter that's one character stays as
   it is.

@@ -132,17 +132,27 @@ come first. So `go` lists Chicago and then 해운대.
 - On the second try, a capital always means Shift, even if it came from Caps Lock. So `RKDSKA` is 깡남,
   and doesn't find 강남.
 - English that was typed with the keyboard in Korean isn't turned back, so ㅏㅅㅌ doesn't find KTX.
-- In a search, anything that isn't modern Hangul matches only itself, apart from the case of A to Z and
-  the second try. So `cafe` doesn't find Café if its é is one character, É doesn't find é, and nor does
+- In a search, anything that isn't modern Hangul matches only itself, apart from the case of A to Z, the
+  ignored characters and the second try. So `cafe` doesn't find Café if its é is one character, É doesn't find é, and nor does
   é find an e with a combining accent. A cut may fall before such an accent, and the second try reads
   the e before it as ㄷ.
+- Punctuation and full-width letters have to be typed as the name has them. So `01012` misses
+  010-1234-5678, `Tom’s` misses Tom's, and `ktx` misses ＫＴＸ.
+- A name is only sure to be found after every key on the two-set keyboard. A keypad such as 천지인 shows
+  `ㅅㆍ` on the way to 서울, which doesn't find it.
 - An old Hangul block isn't one character to a search, which reads each of its obsolete letters as a
   character of its own. So its opening consonant can only stand for it at the end of a match, and a
   cut may fall inside it.
 - At worst, a search's time grows with the query's keys times the names' characters. So a query of
-  many thousands of keys may be slow on a name that's as long.
+  many thousands of keys may be slow on a name that's as long. An emoji takes about as long as its
+  parts would.
 - A number after Hangul is always read the Sino-Korean way, since nothing tells 아이폰6 from 시즌6. So
   아이폰6 gets 을, though it's said with 식스. If you know the sound, use `after_sound`.
+- A number or a footnote in a form that the rules don't name is read as a plain number, and may get the
+  wrong particle. `iPhone® 6`, `Windows "7"`, `$ - 3`, `사과【1】` and `사과 [1]` all get 을.
+- A price with a Korean unit gets that unit's particle. So `$100만` gets 을, though it's said with 달러.
+- Markup is read as text, so a tag can lend its particle to the word before it, as in `<이름>지우</이름>이`.
+  Add markup after filling in the particles.
 - Within one word or value, nothing tells the quotation `"모니터 27"` from inches after an open quote.
   It's read as a quotation, and gets 을.
 - A template has just the form above, and only ASCII spaces are ignored inside its braces. A no-break
@@ -188,7 +198,7 @@ Templates:
 - The message is the template's own text, with each value exactly as it was given under that very
   name, and each particle as `attach` would add it to what's been written so far. A value can only
   change a particle from that to both forms. It can't even do that unless it holds a stray parenthesis,
-  a quote or a `[`, or starts with a closing mark or a parenthesis.
+  a quote or a `[`, or the first thing that can be seen of it is a closing mark or a parenthesis.
 - A parenthesis in a value never pairs with one outside that insertion of it, and nor does a quote
   after a number. If finding the sound meets such a pair, both forms are shown.
 - Both forms are shown too if finding the sound passes over the whole of a value that can be seen,
@@ -212,8 +222,9 @@ Searching:
 - The second try changes only the letters A to Z.
 
 The rest of searching is only tested: which other queries find a name, such as its initials or a word
-from its middle; that `matched` is the best match in it; that ranks follow the order under
-"Searching"; and which Korean letter is on each key.
+from its middle; that `matched` is the best match in it; that no cut falls inside an emoji; that
+invisible characters change no result; that ranks follow the order under "Searching"; and which Korean
+letter is on each key.
 
 No call panics or loops forever.
 
@@ -232,15 +243,20 @@ data.
 - That a number's last word is the one that ends its full reading, which is tried for 1 to 99
   followed by zeros, up to 24 digits.
 - That inches, feet, prices, dates, times, fractions, numbers in foreign names, words with footnote
-  marks and nicknames with parentheses never get a wrong particle, which is tried for some common
+  marks and nicknames with parentheses, quotes or brackets never get a wrong particle, which is tried for some common
   ways to write them.
 - Which letters count as Hangul before a number, which is compared with Unicode's data.
 - Which error a refused template gives, and its position. They're compared with a plain model.
 - That a search's matches and their ranks follow the rules above. They're compared with a plain model
   that tries every run of characters, on short names and queries.
+- That no cut falls inside an emoji, which is tried with every part of a name as the query, for each
+  kind of emoji. Which characters start an emoji, and which are ignored, is tried for every character.
+- That queries and names which differ only in ignored invisible characters give the same results, which
+  is tried on generated ones without emoji or decomposed blocks.
 - Which Korean letter is on each key, which is compared with the table above for every character.
   Every syllable is also found by its keys in English.
 - That a query of up to 20 keys searches 100,000 names of 20 characters, or one name of a million,
-  within a second, which is timed for the shapes that take the most matching.
+  within a second, which is timed for the shapes that take the most matching, and for emoji of up to
+  four parts.
 - That a word or a value of a million characters gets its particle within a second, which is timed
   for the shapes that take the most reading. How long other calls take isn't tested.

@@ -8,7 +8,8 @@ spec fn may_be_passed_over(char: Char) -> Bool {
   not is_invisible(char) and (is_closing_mark(char) or char is '(' | ')')
 }
 
-// True if a value has no quote and no [, and doesn't start with a closing mark or a parenthesis.
+// True if a value has no quote and no [, and the first thing that can be seen of it isn't a closing
+// mark or a parenthesis.
 spec fn is_plain(value: [Char]) -> Bool {
   every at in 0..value.size {
     not is_quote_or_bracket(value[at])
