@@ -274,7 +274,6 @@ proof fn own_bracket_stays_last(start: Str, shorter: Str, text: Str, insertions:
 
   if ends_at_own_bracket(start, text, insertions) and start.size <= shorter.size {
     chars_of_prefix(start, shorter)
-    chars_of_prefix(shorter, text)
     own_bracket_is_kept(chars_of(text), chars_of(shorter).size, insertions)
   }
 }

@@ -51,8 +51,6 @@ spec fn is_plain_at(text: [Char], at: Int, insertions: [(Int, Int)]) -> Bool {
 proof fn encoding_grows(text: [Char], a: Int, b: Int) {
   require 0 <= a <= text.size and 0 <= b <= text.size
   claim (a < b) == (encoded(text[..a]).size < encoded(text[..b]).size)
-
-  if a < b { encoding_is_cut(text[..b], a) } else if b < a { encoding_is_cut(text[..a], b) }
 }
 
 proof fn value_is_plain_at(text: [Char], start: Int, end: Int, at: Int) {
@@ -61,8 +59,6 @@ proof fn value_is_plain_at(text: [Char], start: Int, end: Int, at: Int) {
   claim is_plain_at(text, at, [(encoded(text[..start]).size, encoded(text[..end]).size)])
 
   encoding_grows(text, at, start)
-  encoding_grows(text, at, end)
-  encoding_grows(text, start, suffix_start(text[..at], is_invisible))
 }
 
 proof fn insertion_is_plain_at(message: Str, insertion: (Int, Int), at: Int) {
@@ -71,22 +67,13 @@ proof fn insertion_is_plain_at(message: Str, insertion: (Int, Int), at: Int) {
 
   (start, end) = insertion
   if start < end and 0 <= at < chars_of(message).size {
-    prove message.is_boundary(start)
-    prove is_utf8(message.bytes[..end]) by {
-      utf8_join(message[..start], message.bytes[start..end])
-    }
-
-    prove message.is_boundary(end)
+    prove is_utf8(message.bytes[..end])
     chars_of_joined(message[..start], message[start..end], message[..end])
     chars_of_prefix(message[..end], message)
     text_decodes(message[start..end])
     text_encodes(message[..start])
-    text_encodes(message[..end])
     spec first = chars_of(message[..start]).size
     spec last = chars_of(message[..end]).size
-    prove chars_of(message)[..first] == chars_of(message[..start])
-    prove chars_of(message)[..last] == chars_of(message[..end])
-    prove chars_of(message)[first..last] == chars_of(message[start..end])
     value_is_plain_at(chars_of(message), first, last, at)
   }
 }
@@ -120,7 +107,6 @@ proof fn values_only_hide_a_sound(
       was_stray or is_stray_quote(before, last, []),
       insertions,
     )
-    own_footnote_is_a_footnote(before, [])
     if last == ')' and opening_parenthesis(before, []) is some(at) {
       values_only_hide_a_sound(before[..at], is_stray, was_stray, insertions)
     }
@@ -175,10 +161,7 @@ proof fn unit_mark_is_stray(start: [Char], number: [Char], mark: Char, insertion
   require every char in number { char is not '"' | '\'' | '‘' | '“' }
   claim is_stray_quote(start + number, mark, insertions)
 
-  if opening_quote_in(start + number, mark) is some(at) {
-    prove at < start.size
-    encoding_is_cut(start, at)
-  }
+  if opening_quote_in(start + number, mark) is some(at) { encoding_is_cut(start, at) }
 }
 
 // `unread` is the part of a value that's left once some marks and asides have been passed over.
@@ -203,7 +186,6 @@ proof fn sound_is_the_values(
 
   spec last = unread[unread.size - 1]
   spec before = unread[..unread.size - 1]
-  prove start + unread == start + before + [last]
   prove holds(insertion, encoded(start + before).size)
   if before.any(char => not is_invisible(char)) {
     sound_is_the_values(
@@ -221,12 +203,9 @@ proof fn sound_is_the_values(
 
   own_footnote_is_a_footnote(before, [])
   prove if is_in_footnote(before) { is_in_footnote(start + before) }
-  prove if last_except(before, is_invisible) is some(char) { char is not '0'..='9' }
   if last == ')' and opening_parenthesis(start + before, insertions) is some(at) {
     if at < start.size { encoding_is_cut(start, at) }
-    prove at >= start.size
     spec said = before[..at - start.size]
-    prove (start + before)[..at] == start + said
     prove opening_parenthesis(before, []) == said.size
     encoding_is_cut(start + before, at)
     if said.any(char => not is_invisible(char)) {

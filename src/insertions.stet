@@ -41,7 +41,6 @@ fn have_one_source(to_opening: Str, to_closing: Str, insertions: [Insertion]) ->
   claim result == not is_split(chars_of(to_opening), chars_of(to_closing), insertions)
 
   proof text_encodes(to_opening)
-  proof text_encodes(to_closing)
   insertion_at(insertions, to_opening.size) == insertion_at(insertions, to_closing.size)
 }
 
@@ -55,6 +54,5 @@ fn starts_a_value(before: Str, insertions: [Insertion]) -> Bool {
   index = insertion_at(insertions, before.size) else return false
   (visible, _) = split_suffix_where(before, char => unicode.is_default_ignorable(char))
   proof text_encodes(visible)
-  prove chars_of(visible) == chars_of(before)[..suffix_start(chars_of(before), is_invisible)]
   visible.size <= insertions[index].0
 }

@@ -46,11 +46,7 @@ fn characters_of(name: [Char]) -> List<Character> {
     var end = start + character_size(name[start..])
 
     // An emoji runs on to its last part.
-    while end < name.size and tails.get(end) == true {
-      invariant start < end and may_cut(name, end)
-
-      end += character_size(name[end..])
-    }
+    while end < name.size and tails.get(end) == true { end += character_size(name[end..]) }
 
     keys = search_keys(name[start..end])
     if not keys.is_empty() { characters.push(Character { start, end, keys }) }
@@ -83,6 +79,7 @@ fn run_from(characters: [Character], query: [Keystroke]) -> Run? {
 
   var rest = query, is_full = true
   for at, character in characters {
+    // What's left of the query fits the rest of the characters just when the whole of it fits.
     invariant uses_up(characters[at..], rest) == uses_up(characters, query)
 
     // An initial is tried first since it's the cheapest test, and it rules out the other two.
