@@ -36,6 +36,11 @@ test "a letter that fits no block stands alone" {
   expect compose("ㄱㄱㅏ") == "ㄱ가"
 }
 
+test "every modern letter counts as typed, even a lone one or one in an old block" {
+  expect compose("좋아ㅋㅋ") == "좋앜ㅋ"
+  expect compose("가\u{1112}\u{119e}\u{11ab}") == "갛\u{119e}ㄴ"
+}
+
 test "a compound letter counts as its two keys" {
   expect compose("ㄱㅘ ㄷㅏㄺ ㅘ ㅄ") == "과 닭 ㅘ ㅂㅅ"
 }

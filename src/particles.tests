@@ -20,6 +20,14 @@ test "both forms are shown after an unknown sound" {
   expect attach("", :i_ga) == "이(가)"
 }
 
+test "a caller who knows a sound gets the form for it" {
+  expect Particle.euro_ro.after_sound(:rieul) == "로"
+  expect Particle.euro_ro.after_sound(:consonant) == "으로"
+  expect Particle.euro_ro.after_sound(none) == "(으)로"
+  expect Particle.eul_reul.after_sound(:rieul) == "을"
+  expect Particle.eul_reul.after_sound(:vowel) == "를"
+}
+
 test "each particle's two forms can be read from what's shown" {
   particle = each(Particle.all)
   (long, short) = (particle.after_consonant, particle.after_vowel)

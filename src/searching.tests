@@ -147,6 +147,16 @@ test "a name ranks as if its invisible characters weren't there" {
     ]
 }
 
+test "an emoji doesn't part words, as a space or punctuation does" {
+  expect positions("ㅅ", ["❤\u{fe0f}서울", "❤\u{fe0f} 서울", "(서울)"]) == [1, 2, 0]
+}
+
+test "an invisible character inside a decomposed block parts its letters" {
+  expect shown("ㄱㄴ", "\u{1100}\u{1161}\u{200b}나") == "|\u{1100}\u{1161}\u{200b}나|"
+  expect shown("ㄱㄴ", "\u{1100}\u{200b}\u{1161}나") is none
+  expect shown("가", "\u{1100}\u{200b}\u{1161}") == "|\u{1100}\u{200b}\u{1161}|"
+}
+
 const england = "🏴\u{e0067}\u{e0062}\u{e0065}\u{e006e}\u{e0067}\u{e007f}"
 const scotland = "🏴\u{e0067}\u{e0062}\u{e0073}\u{e0063}\u{e0074}\u{e007f}"
 
@@ -210,6 +220,12 @@ test "the second try keeps all but A to Z, and cuts a name as usual" {
   expect shown("gksrm", unicode.nfd("새 한글.txt")) == unicode.nfd("새 |한글|.txt")
   expect shown("rk\u{e9}", "가\u{e9}") == "|가\u{e9}|"
   expect shown("ｒｋ", "강남") is none
+}
+
+test "the second try reads an emoji as the first does" {
+  expect shown("whgdk👍", "좋아👍🏽요") == "|좋아👍🏽|요"
+  expect shown("ㅈㅇ👍🏽ㅇ", "좋아👍🏽요") == "|좋아👍🏽요|"
+  expect shown("whgdk👍dy", "좋아👍🏽요") is none
 }
 
 test "a letter is still a key before a combining accent, so the accent brings in no name" {

@@ -20,6 +20,13 @@ test "a particle suits all that's written before it" {
   expect fill(`{a}{이/}{이/가}`, [("a", "민준")]) == "민준이가"
 }
 
+test "a longer particle is written by adding the rest" {
+  template = Template.parse(`{a}{으로/로}부터 {b}{이/}지만`)
+  expect template.fill([("a", "서울"), ("b", "학생")]) == "서울로부터 학생이지만"
+  expect template.fill([("a", "부산"), ("b", "의사")]) == "부산으로부터 의사지만"
+  expect template.fill([("a", "LA"), ("b", "CEO")]) == "LA(으)로부터 CEO(이)지만"
+}
+
 test "a value's stray parenthesis doesn't pair with the template's, or with another value's" {
   expect fill(`안내(대상: {a}{이/가})`, [("a", "민준:)")]) == "안내(대상: 민준:)이(가))"
   expect fill(`{a}({b}){이/가}`, [("a", "민준"), ("b", "소(")]) == "민준(소()이(가)"
@@ -55,6 +62,12 @@ test "quotes pair within a value or a template, and after Hangul they needn't pa
   expect fill(`“{a}”{을/를}`, [("a", "‘2’")]) == "“‘2’”를"
   expect fill(`"{a}{을/를}`, [("a", `사과"`)]) == `"사과"를`
   expect attach(`"모니터 27"`, :eul_reul) == `"모니터 27"을`
+}
+
+test "a quote after a number is paired with the nearest of its kind, whoever wrote that" {
+  expect fill(`“{a} 3”{을/를}`, [("a", "‘책’")]) == "“‘책’ 3”을"
+  expect fill(`“{a} 3”{을/를}`, [("a", "“책”")]) == "““책” 3”을(를)"
+  expect fill(`'2{a}{이/} 3{을/를}`, [("a", "'")]) == "'2'(이) 3을"
 }
 
 test "a value that's all marks and asides doesn't take the particle of the word before it" {
@@ -115,6 +128,11 @@ test "every particle can be written in Unicode's decomposed form" {
 
 test "spaces in braces, reused values and unused values are allowed" {
   expect fill(`{ a }{ 과 / 와 } {a}`, [("a", "너"), ("b", "나")]) == "너와 너"
+}
+
+test "only ASCII spaces are ignored in braces" {
+  expect fill("\{\u{a0}a}", [("a", "너")]) fails :missing("\u{a0}a")
+  expect Template.parse("\{이/\u{3000}가}") fails :unknown_particle("이/\u{3000}가")
 }
 
 test "a doubled brace is one brace" {
