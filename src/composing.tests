@@ -1,5 +1,5 @@
 import unicode
-import ./characters { chars_where }
+import ./helpers { all_syllables, chars_where, picked_text }
 
 expect compose("") == ""
 expect compose("ㅇㅏㄴㄴㅕㅇㅎㅏㅅㅔㅇㅛ") == "안녕하세요"
@@ -50,8 +50,7 @@ test "any other character ends the block" {
 }
 
 test "every syllable decomposes and recomposes to itself" {
-  for code in 0xac00..=0xd7a3 {
-    block = "{Char(u32(code))}"
+  for block in all_syllables() {
     expect compose(decompose(block)) == block
     expect compose(unicode.nfd(block)) == block
   }
@@ -103,10 +102,10 @@ fn model_compose(keys: Str) -> Text {
   }
 }
 
-const keyboard = "ㅂㅈㄷㄱㅅㅛㅕㅑㅐㅔㅁㄴㅇㄹㅎㅗㅓㅏㅣㅋㅌㅊㅍㅠㅜㅡㅃㅉㄸㄲㅆㅒㅖ ".char_list()
+const keyboard = "ㅂㅈㄷㄱㅅㅛㅕㅑㅐㅔㅁㄴㅇㄹㅎㅗㅓㅏㅣㅋㅌㅊㅍㅠㅜㅡㅃㅉㄸㄲㅆㅒㅖ "
 
 test "typing matches a plain model" (presses: List<u8>) {
-  keys = Text.from_chars(presses.map(press => keyboard[Int(press) % keyboard.size]))
+  keys = picked_text(keyboard, presses)
   expect compose(keys) == model_compose(keys)
 }
 
@@ -116,8 +115,7 @@ type Word = List<Syllable> where it.size <= 20
 
 test "composing after each key is the same as typing it all" (presses: Presses) {
   var keys = "", shown = ""
-  for press in presses {
-    key = keyboard[Int(press) % keyboard.size]
+  for key in picked_text(keyboard, presses).chars {
     keys.push_char(key)
     shown = compose("{shown}{key}")
     expect shown == model_compose(keys)
@@ -137,8 +135,8 @@ test "at each key of a word, what's shown is the start of its keys" (syllables: 
 
 test "any two keys match the model, from each kind of block" {
   start = each("", "ㄱ", "ㅗ", "ㄱㅗ", "ㄱㅜㅓ", "ㄱㅡㄹ", "ㄱㅏㅂㅅ")
-  for first in keyboard {
-    for second in keyboard {
+  for first in keyboard.chars {
+    for second in keyboard.chars {
       keys = "{start}{first}{second}"
       expect compose(keys) == model_compose(keys)
     }
@@ -147,7 +145,7 @@ test "any two keys match the model, from each kind of block" {
 
 test "any key matches the model, after each lone letter and each vowel and final" {
   for block in chars_where(char => char is 'ㄱ'..='ㅣ' | '가'..='깋').chars {
-    for key in keyboard {
+    for key in keyboard.chars {
       expect compose("{block}{key}") == model_compose(decompose("{block}{key}"))
     }
   }

@@ -1,5 +1,5 @@
 import unicode
-import ./characters { chars_where, is_modern_hangul }
+import ./helpers { all_syllables, chars_where, is_modern_hangul }
 
 expect decompose("") == ""
 expect decompose("한글") == "ㅎㅏㄴㄱㅡㄹ"
@@ -39,10 +39,7 @@ test "all modern Hangul comes apart into the keyboard's keys" {
 }
 
 test "every syllable has the same letters in Unicode's decomposed form" {
-  for code in 0xac00..=0xd7a3 {
-    block = "{Char(u32(code))}"
-    expect decompose(unicode.nfd(block)) == decompose(block)
-  }
+  for block in all_syllables() { expect decompose(unicode.nfd(block)) == decompose(block) }
 }
 
 test "a half-typed word is the start of the whole word" {

@@ -1,5 +1,5 @@
 import unicode
-import ./characters { chars_where, is_modern_hangul, is_visible }
+import ./helpers { all_syllables, chars_where, is_modern_hangul, is_visible }
 
 test "a word ends with its last block's final, or else its vowel" {
   expect ending(each("사과", "학교", "의사", "Apple 워치")) == :vowel
@@ -28,10 +28,7 @@ test "other writing has no known ending" {
 }
 
 test "every syllable has the same ending in Unicode's decomposed form" {
-  for code in 0xac00..=0xd7a3 {
-    block = "{Char(u32(code))}"
-    expect ending(unicode.nfd(block)) == ending(block)
-  }
+  for block in all_syllables() { expect ending(unicode.nfd(block)) == ending(block) }
 }
 
 test "quotes, closing punctuation and invisible characters aren't said" {

@@ -1,5 +1,5 @@
 import unicode
-import ./characters { chars_where }
+import ./helpers { all_syllables, chars_where }
 
 expect initials("") == ""
 expect initials("대한민국") == "ㄷㅎㅁㄱ"
@@ -14,10 +14,7 @@ test "a query finds its word, even if the keyboard joined two consonants" {
 }
 
 test "every syllable has the same key in Unicode's decomposed form" {
-  for code in 0xac00..=0xd7a3 {
-    block = "{Char(u32(code))}"
-    expect initials(unicode.nfd(block)) == initials(block)
-  }
+  for block in all_syllables() { expect initials(unicode.nfd(block)) == initials(block) }
 }
 
 test "an old block keeps only its opening consonant" {

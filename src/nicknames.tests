@@ -1,7 +1,7 @@
 // Tries every short way to put marks in a template and its values, against a plain model.
 
 import /hangul { Particle, fill }
-import ./characters { all_texts, is_visible }
+import ./helpers { all_lists, all_texts, is_visible, picked }
 
 // One character of a message. A value's source is its position among the template's pieces.
 type Written { char: Char, source: Int }
@@ -75,14 +75,10 @@ fn model_message(template: [Text], a: Str, b: Str) -> Text {
 
 // Tries each template that has up to four of these pieces and then a particle.
 fn expect_short_templates_as_modeled(choices: [Text], a: Str, b: Str) {
-  for size in 0..=4 {
-    for number in 0..choices.size.pow(size) {
-      var chosen =
-        List.filled_by(size, place => choices[number / choices.size.pow(place) % choices.size])
-      chosen.push(`{이/가}`)
-      expect (chosen, fill(chosen.join(""), [("a", a), ("b", b)]))
-        == (chosen, model_message(chosen, a, b))
-    }
+  for start in all_lists(choices, 4) {
+    chosen = start + [`{이/가}`]
+    expect (chosen, fill(chosen.join(""), [("a", a), ("b", b)]))
+      == (chosen, model_message(chosen, a, b))
   }
 }
 
@@ -114,13 +110,9 @@ type Choices = List<u8> where it.size <= 12
 const symbols: List<Text> = ["(", ")", "(a)", "소", "길", "2", "[", "]", "’", " ", "\u{2069}"]
 const marks: List<Text> = [`"`, "“", "”", "[", "]", "!", " ", "3"]
 
-fn pick(choices: Choices, all: [Text]) -> List<Text> {
-  choices.map(choice => all[Int(choice) % all.size])
-}
-
 test "a longer message matches the model" (template: Choices, first: Choices, second: Choices) {
-  chosen = pick(template, pieces)
-  (a, b) = (pick(first, symbols).join(""), pick(second, symbols).join(""))
+  chosen = picked(pieces, template)
+  (a, b) = (picked(symbols, first).join(""), picked(symbols, second).join(""))
   expect fill(chosen.join(""), [("a", a), ("b", b)]) == model_message(chosen, a, b)
 }
 
@@ -129,8 +121,8 @@ test "a longer message with quotes and brackets matches the model" (
   first: Choices,
   second: Choices,
 ) {
-  chosen = pick(template, pieces + marks)
-  (a, b) = (pick(first, symbols + marks).join(""), pick(second, symbols + marks).join(""))
+  chosen = picked(pieces + marks, template)
+  (a, b) = (picked(symbols + marks, first).join(""), picked(symbols + marks, second).join(""))
   expect fill(chosen.join(""), [("a", a), ("b", b)]) == model_message(chosen, a, b)
 }
 
@@ -151,7 +143,7 @@ test "no nickname gets the particle of another word" {
 test "no quote that's written before a measure gives it its number's particle" {
   mark = each(`"`, "'", "”", "’")
   measure = "27{mark}"
-  for earlier in all_texts("\"'“”‘’소 ".char_list(), 3) {
+  for earlier in all_texts("\"'“”‘’소 ", 3) {
     values: List<(Str, Str)> = [("other", earlier), ("number", "27"), ("measure", measure)]
     for start in [earlier + `{measure}`, `{other}{measure}`, `{other}{number}` + mark] {
       message = fill(start + `{을/를}`, values)
@@ -162,7 +154,7 @@ test "no quote that's written before a measure gives it its number's particle" {
 
 test "a value that can be seen gets the particle that it would alone, or else both forms" {
   other = each("공지", "[공지]", "공지!", "(공지", "3", "책")
-  for value in all_texts("소길(.)]\"\u{2069}".char_list(), 4) {
+  for value in all_texts("소길(.)]\"\u{2069}", 4) {
     if not value.chars.any(is_visible) { continue }
     for start in [other + `{value}`, `{other}{value}`] {
       message = fill(start + `{이/가}`, [("other", other), ("value", value)])
@@ -175,7 +167,7 @@ test "a value that can be seen gets the particle that it would alone, or else bo
 
 test "nothing in the template's brackets takes the particle of a name that they touch" {
   (name, other) = each(("민준", "소"), ("지우", "길"))
-  for tag in all_texts("{other}[] (\u{2068}".char_list(), 5) {
+  for tag in all_texts("{other}[] (\u{2068}", 5) {
     for template in [name + `[{tag}]`, `{name}[{tag}]`, `‘{name}[{tag}]’`, `{name}[{tag}][{tag}]`] {
       values = [("name", name), ("tag", tag[..])]
       written = fill(template, values)

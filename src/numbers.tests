@@ -1,5 +1,5 @@
 import unicode
-import ./characters { chars_where, is_modern_hangul, is_visible }
+import ./helpers { chars_where, is_modern_hangul, is_visible }
 
 test "a number ends as it's said" {
   expect ending(each("2", "14", "-5", "3.14", "1,009", "제2", "레벨 2", "‘2’", "#42")) == :vowel

@@ -3,7 +3,7 @@
 
 import hangul { decompose }
 import unicode
-import ./characters { is_visible }
+import ./helpers { is_visible }
 
 // Returns the rank of a name's best match, and its pieces with bars between them.
 pub fn model_match(query: Str, name: Str) -> (Int, Text)? {

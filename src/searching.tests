@@ -1,5 +1,5 @@
 import unicode
-import ./characters { all_texts, chars_where }
+import ./helpers { all_syllables, all_texts, chars_where, picked_text }
 import ./search_model { english_keys, korean_keys, model_in_korean, model_is_unseen, model_match }
 
 fn with_bars(pieces: Highlight) -> Text { "{pieces.before}|{pieces.matched}|{pieces.after}" }
@@ -65,8 +65,7 @@ test "a decomposed block is one character, and its pieces stay decomposed" {
 }
 
 test "every decomposed or half decomposed syllable is one character" {
-  for code in 0xac00..=0xd7a3 {
-    block = "{Char(u32(code))}"
+  for block in all_syllables() {
     letters = unicode.nfd(block)
     half = unicode.nfc(letters[..6]) + letters[6..]
     expect shown(initials(block), letters) == "|{letters}|"
@@ -263,24 +262,19 @@ test "a name gets its second try whatever else is listed, and follows those foun
 }
 
 // These share their keys, so that random queries often match, and in several places.
-const name_parts =
-  "고곡과곿가시ㄱㅅㄳㅗㅏㅘ\u{1100}\u{1169}\u{11a8}\u{119e}aA (+\u{200b}".char_list()
+const name_parts = "고곡과곿가시ㄱㅅㄳㅗㅏㅘ\u{1100}\u{1169}\u{11a8}\u{119e}aA (+\u{200b}"
 
-const query_parts = "ㄱㅅㅗㅏ고\u{1100}A (\u{200b}".char_list()
+const query_parts = "ㄱㅅㅗㅏ고\u{1100}A (\u{200b}"
 
 type NamePicks = List<u8> where it.size <= 12
 type QueryPicks = List<u8> where it.size <= 4
-
-fn picked(parts: [Char], picks: [u8]) -> Text {
-  Text.from_chars(picks.map(pick => parts[Int(pick) % parts.size]))
-}
 
 fn expect_as_modeled(query: Str, name: Str) {
   expect (query, name, shown(query, name)) == (query, name, model_match(query, name)?.1)
 }
 
 test "every short query and name match a plain model" {
-  queries = all_texts("ㄱㅅㅗㅏ".char_list(), 3)
+  queries = all_texts("ㄱㅅㅗㅏ", 3)
   for name in all_texts(name_parts, 2) {
     for query in queries { expect_as_modeled(query, name) }
   }
@@ -288,11 +282,11 @@ test "every short query and name match a plain model" {
 
 test "every short name's best match is a plain model's" {
   query = each("ㄱ", "고", "곡", "ㄱㄱ")
-  for name in all_texts("고곡ㄱ (".char_list(), 4) { expect_as_modeled(query, name) }
+  for name in all_texts("고곡ㄱ (", 4) { expect_as_modeled(query, name) }
 }
 
 test "a query that's made from the name matches a plain model" (picks: NamePicks, kept: u64) {
-  name = picked(name_parts, picks)
+  name = picked_text(name_parts, picks)
 
   // Each bit of `kept` says whether a key is typed, which gives initials and near misses.
   var typed = ""
@@ -303,7 +297,7 @@ test "a query that's made from the name matches a plain model" (picks: NamePicks
 }
 
 test "any query matches a plain model" (query: QueryPicks, name: NamePicks) {
-  expect_as_modeled(picked(query_parts, query), picked(name_parts, name))
+  expect_as_modeled(picked_text(query_parts, query), picked_text(name_parts, name))
 }
 
 fn expect_listed_as_modeled(query: Str, names: [Text]) {
@@ -317,12 +311,12 @@ fn expect_listed_as_modeled(query: Str, names: [Text]) {
 
 test "a list's results are a plain model's, in its order" {
   query = each("", "ㄱ", "고", "곡", "ㄱㄱ", "ㄱ고", "(")
-  expect_listed_as_modeled(query, all_texts("고곡ㄱ (".char_list(), 3))
+  expect_listed_as_modeled(query, all_texts("고곡ㄱ (", 3))
 }
 
 test "a list of names with invisible characters is a plain model's, in its order" {
   query = each("ㄱ", "고", "ㄱㄱ", "ㄱ\u{200b}ㅗ", "r\u{2069}r", "\u{ad}", "고\u{e0067}")
-  expect_listed_as_modeled(query, all_texts("고 (\u{200b}\u{e0067}".char_list(), 4))
+  expect_listed_as_modeled(query, all_texts("고 (\u{200b}\u{e0067}", 4))
 }
 
 test "just white space and invisible characters are ignored, apart from a flag's tags" {
@@ -340,16 +334,15 @@ test "queries and names that look the same give results that look the same" (
   query_picks: QueryPicks,
   name_picks: List<NamePicks>,
 ) {
-  query = picked("ㄱㅗ고r \u{200b}\u{2068}".char_list(), query_picks)
-  names = name_picks.map(picks => picked("고곡ㄱr (\u{200b}\u{feff}\u{3164}".char_list(), picks))
+  query = picked_text("ㄱㅗ고r \u{200b}\u{2068}", query_picks)
+  names = name_picks.map(picks => picked_text("고곡ㄱr (\u{200b}\u{feff}\u{3164}", picks))
   expect listed(query, names).map(((position, pieces)) => (position, without_unseen(pieces)))
     == listed(without_unseen(query), names.map(name => without_unseen(name)))
 }
 
-const emoji_parts = "👩🏽\u{200d}\u{fe0f}🇰🇷1\u{20e3}".char_list()
+const emoji_parts = "👩🏽\u{200d}\u{fe0f}🇰🇷1\u{20e3}"
 
-const emoji_neighbors =
-  "‼\u{fe0e}\u{e0067}\u{301}\u{903}\u{600}\u{200b} 고\u{1100}\u{1169}".char_list()
+const emoji_neighbors = "‼\u{fe0e}\u{e0067}\u{301}\u{903}\u{600}\u{200b} 고\u{1100}\u{1169}"
 
 test "a list of names with parts of emoji is a plain model's, in its order" {
   query = each("👩", "👩👩", "👩🏽", "🏽", "🇰", "🇷🇰", "1", "1\u{20e3}", "\u{20e3}")
@@ -360,7 +353,7 @@ test "a query that's made from a name with emoji matches a plain model" (
   picks: NamePicks,
   kept: u64,
 ) {
-  name = picked(emoji_parts + emoji_neighbors, picks)
+  name = picked_text(emoji_parts + emoji_neighbors, picks)
   var typed = ""
   for at, key in decompose(name).char_list() {
     if ((kept >> at) & 1) == 1 { typed.push_char(key) }
@@ -429,8 +422,7 @@ fn in_english(text: Str) -> Text {
 }
 
 test "every syllable is found by its keys in English" {
-  for code in 0xac00..=0xd7a3 {
-    block = "{Char(u32(code))}"
+  for block in all_syllables() {
     expect in_english(block).is_ascii() and shown(in_english(block), block) == "|{block}|"
   }
 }
@@ -439,7 +431,7 @@ test "a query that's made from the name and typed in English matches a plain mod
   picks: NamePicks,
   kept: u64,
 ) {
-  name = picked("고곡꼬과ㄱㄲㅗ\u{1100}\u{1169}rRh (".char_list(), picks)
+  name = picked_text("고곡꼬과ㄱㄲㅗ\u{1100}\u{1169}rRh (", picks)
   var typed = ""
   for at, key in in_english(name).char_list() {
     if ((kept >> at) & 1) == 1 { typed.push_char(key) }
@@ -449,5 +441,5 @@ test "a query that's made from the name and typed in English matches a plain mod
 
 test "a list that both tries find names in is a plain model's, in its order" {
   query = each("r", "R", "rh", "rH", "rr", "rㄱ", "r r", "(r")
-  expect_listed_as_modeled(query, all_texts("고꼬ㄱrH (".char_list(), 3))
+  expect_listed_as_modeled(query, all_texts("고꼬ㄱrH (", 3))
 }

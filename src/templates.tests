@@ -1,4 +1,5 @@
 import unicode
+import ./helpers { all_texts, picked }
 
 expect fill("", []) == ""
 
@@ -234,18 +235,11 @@ fn outcome(template: Str) -> Outcome {
   }
 }
 
-const symbols: List<Text> = [`{`, `}`, "/", " ", "a", "이", "가"]
+const symbols = `{}/ a이가`
 
 test "every template of up to six characters matches the model" {
-  for size in 0..=6 {
-    for number in 0..symbols.size.pow(size) {
-      var template = ""
-      for place in 0..size {
-        template.add(symbols[number / symbols.size.pow(place) % symbols.size])
-      }
-
-      expect (template, outcome(template)) == (template, model_fill(template))
-    }
+  for template in all_texts(symbols, 6) {
+    expect (template, outcome(template)) == (template, model_fill(template))
   }
 }
 
@@ -254,7 +248,6 @@ const fields: List<Text> = [`{a}`, `{aa}`, `{b}`, `{이/가}`, `{ /이}`, `{{`, 
 type Choices = List<u8> where it.size <= 16
 
 test "a longer template matches the model" (choices: Choices) {
-  all = fields + symbols
-  template = choices.map(choice => all[Int(choice) % all.size]).join("")
+  template = picked(fields + symbols.chars.map(char => "{char}"), choices).join("")
   expect outcome(template) == model_fill(template)
 }
