@@ -12,14 +12,20 @@ pub fn model_match(query: Str, name: Str) -> (Int, Text)? {
   (100 + rank, pieces)
 }
 
-pub const english_keys = "qwertyuiopasdfghjklzxcvbnmQWERTOP".char_list()
+const english_keys = "qwertyuiopasdfghjklzxcvbnmQWERTOP".char_list()
 
-pub const korean_keys =
-  "ㅂㅈㄷㄱㅅㅛㅕㅑㅐㅔㅁㄴㅇㄹㅎㅗㅓㅏㅣㅋㅌㅊㅍㅠㅜㅡㅃㅉㄸㄲㅆㅒㅖ".char_list()
+const korean_keys = "ㅂㅈㄷㄱㅅㅛㅕㅑㅐㅔㅁㄴㅇㄹㅎㅗㅓㅏㅣㅋㅌㅊㅍㅠㅜㅡㅃㅉㄸㄲㅆㅒㅖ".char_list()
 
 pub fn model_in_korean(char: Char) -> Char {
   at = english_keys.find(char) else english_keys.find(char.lower_ascii())
   korean_keys[at else return char]
+}
+
+// Returns what's shown if the keys of this text are pressed with the keyboard in English.
+pub fn in_english(text: Str) -> Text {
+  Text.from_chars(decompose(text).chars.map(key => {
+    if korean_keys.find(key) is some(at) { english_keys[at] } else { key }
+  }))
 }
 
 fn model_try(query: Str, name: Str) -> (Int, Text)? {
