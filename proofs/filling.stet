@@ -143,7 +143,7 @@ pub proof fn value_gets_its_own_particle_or_both(
 ) {
   require longer == template + `{a}{이/가}`
   require values.has(("a", value)) and times_given("a", values) == 1
-  require chars_of(value).any(char => not is_invisible(char))
+  require chars_of(value).any(char => not is_invisible_spec(char))
   require every char in chars_of(value) { char is not '0'..='9' }
 
   claim if fill(template, values) returns message {

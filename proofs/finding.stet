@@ -6,11 +6,7 @@ spec fn searched(keys: [Keystroke]) -> [Keystroke] { keys.flat_map(as_searched) 
 
 spec fn as_searched(key: Keystroke) -> [Keystroke] {
   :other(char) = key else return [key]
-  if is_ignored(char) { [] } else { [:other(char.lower_ascii())] }
-}
-
-spec fn is_ignored(char: Char) -> Bool {
-  char.is_space() or (is_invisible(char) and Int(char) is not 0xe0020..=0xe007f)
+  if gives_no_key(char) { [] } else { [:other(char.lower_ascii())] }
 }
 
 spec fn all_keys(characters: [Character]) -> [Keystroke] {
@@ -42,7 +38,7 @@ spec fn finds(query: [Keystroke], name: Str) -> Bool {
 
 proof fn char_is_searched(char: Char) {
   claim searched(char_keys(char))
-    == if is_ignored(char) { [] } else { char_keys(char.lower_ascii()) }
+    == if gives_no_key(char) { [] } else { char_keys(char.lower_ascii()) }
 }
 
 proof fn own_keys_are_used_up(characters: [Character], query: [Keystroke]) {

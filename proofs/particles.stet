@@ -32,7 +32,7 @@ proof fn foreign_text_has_no_sound(text: [Char], has_stray_quote: Bool) {
 pub proof fn other_last_character_gets_both_forms(word: Str, last: Char, particle: Particle) {
   require chars_of(word).last() == last
   require not is_block_or_letter(last) and last is not '0'..='9' | ')'
-  require not is_closing_mark(last) and not is_invisible(last)
+  require not is_closing_mark_spec(last) and not is_invisible_spec(last)
 
   claim attach(word, particle) == word + particle.both
 }
@@ -46,7 +46,7 @@ pub proof fn closing_mark_keeps_the_particle(
   particle: Particle,
 ) {
   require chars_of(marked) == chars_of(word) + [mark]
-  require (is_closing_mark(mark) and mark != '.') or is_invisible(mark)
+  require (is_closing_mark_spec(mark) and mark != '.') or is_invisible_spec(mark)
   require mark != ']' or not is_in_footnote(chars_of(word))
 
   claim if not is_stray_quote(chars_of(word), mark, []) {
@@ -119,9 +119,10 @@ pub proof fn joined_digits_get_both_forms(
   particle: Particle,
 ) {
   require chars_of(word) == before + [symbol] + gap + digits
-  require not is_block_or_letter(symbol) and not symbol.is_space() and not is_opening_mark(symbol)
-  require symbol is not '0'..='9' | ',' | '.' | '+' | '-' | '#' and not is_invisible(symbol)
-  require every char in gap { char is '+' | '-' | '#' or is_invisible(char) }
+  require not is_block_or_letter(symbol) and not symbol.is_space()
+  require not is_opening_mark_spec(symbol) and not is_invisible_spec(symbol)
+  require symbol is not '0'..='9' | ',' | '.' | '+' | '-' | '#'
+  require every char in gap { char is '+' | '-' | '#' or is_invisible_spec(char) }
   require not digits.is_empty() and every char in digits { char is '0'..='9' }
 
   claim attach(word, particle) == word + particle.both
@@ -144,7 +145,7 @@ pub proof fn spaced_digits_get_both_forms(
   claim attach(word, particle) == word + particle.both
 
   spec lead = before + [start] + spaces
-  prove every char in spaces { is_figure_separator(char) and not is_invisible(char) }
+  prove every char in spaces { is_figure_separator(char) and not is_invisible_spec(char) }
   prove not is_figure_separator(start)
   prove start is '0'..='9' or unicode.category(start) == :currency_symbol
   prove lead.find_last_where(char => not is_figure_separator(char)) == before.size
@@ -164,7 +165,7 @@ pub proof fn digits_after_foreign_word_get_both_forms(
   particle: Particle,
 ) {
   require chars_of(word) == before + [letter] + gap + [' '] + digits
-  require unicode.is_letter(letter) and not is_invisible(letter)
+  require unicode.is_letter(letter) and not is_invisible_spec(letter)
 
   // Hangul's first letter is U+1100, and those in the second range are Chinese.
   require letter is '\u{0}'..='\u{10ff}' | '\u{4e00}'..='\u{9fff}'
@@ -194,7 +195,7 @@ pub proof fn footnote_mark_gets_both_forms(
   particle: Particle,
 ) {
   require chars_of(word) == before + [last, '['] + note + [']']
-  require not last.is_space() and not is_opening_mark(last) and not is_invisible(last)
+  require not last.is_space() and not is_opening_mark_spec(last) and not is_invisible_spec(last)
   require every char in note { char != '[' }
 
   claim attach(word, particle) == word + particle.both

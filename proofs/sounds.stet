@@ -27,13 +27,13 @@ spec fn sound_behind_marks(
     return if has_stray_quote { none } else { number_sound(text) }
   }
 
-  if last == '.' and last_except(before, is_invisible) is some('0'..='9') { return none }
+  if last == '.' and last_except(before, is_invisible_spec) is some('0'..='9') { return none }
   if last == ']' and (is_in_footnote(before) or is_in_own_footnote(before, insertions)) {
     return none
   }
 
-  if is_closing_mark(last) or is_invisible(last) {
-    if not is_invisible(last) and is_first_in_value(before, insertions) { return none }
+  if is_closing_mark_spec(last) or is_invisible_spec(last) {
+    if not is_invisible_spec(last) and is_first_in_value(before, insertions) { return none }
     return sound_behind_marks(
       before,
       has_stray_quote or is_stray_quote(before, last, insertions),
@@ -63,7 +63,7 @@ spec fn is_split(to_opening: [Char], to_closing: [Char], insertions: [(Int, Int)
 
 // True if the mark that follows this text is the first thing that can be seen of a value.
 spec fn is_first_in_value(before: [Char], insertions: [(Int, Int)]) -> Bool {
-  visible = before[..suffix_start(before, is_invisible)]
+  visible = before[..suffix_start(before, is_invisible_spec)]
   any insertion in insertions {
     holds(insertion, encoded(before).size) and encoded(visible).size <= insertion.0
   }
@@ -89,7 +89,7 @@ spec fn opening_quote_in(before: [Char], mark: Char) -> Int? {
   at = try before.find_last_where(char => char == mark)
   is_in_word = last_except(
     before[..at],
-    char => is_invisible(char) or (is_opening_mark(char) and char != mark),
+    char => is_invisible_spec(char) or (is_opening_mark_spec(char) and char != mark),
   ) is some(char) and not char.is_space()
 
   if is_in_word { none } else { at }
@@ -98,7 +98,8 @@ spec fn opening_quote_in(before: [Char], mark: Char) -> Int? {
 // True if a ] after this text may end a footnote mark, because the nearest [ doesn't start a word.
 spec fn is_in_footnote(before: [Char]) -> Bool {
   at = before.find_last_where(char => char == '[') else return false
-  last_except(before[..at], char => is_invisible(char) or is_opening_mark(char)) is some(char)
+  last_except(before[..at], char => is_invisible_spec(char) or is_opening_mark_spec(char))
+      is some(char)
     and not char.is_space()
 }
 
@@ -139,18 +140,6 @@ spec fn hangul_sound(char: Char) -> Ending? {
   }
 }
 
-spec fn is_closing_mark(char: Char) -> Bool {
-  [
-    '"', '\'', '`', '’', '”', '»', '」', '』', '〉', '》', '】', ']', '>', '.', '!', '?', '…', '~',
-  ].has(char)
-}
-
-spec fn is_opening_mark(char: Char) -> Bool {
-  ['"', '\'', '`', '‘', '“', '«', '「', '『', '〈', '《', '【', '[', '<', '('].has(char)
-}
-
-spec fn is_invisible(char: Char) -> Bool { unicode.is_default_ignorable(char) }
-
 spec fn last_except(text: [Char], is_skipped: fn(Char) -> Bool) -> Char? {
   text[try text.find_last_where(char => not is_skipped(char))]
 }
@@ -167,11 +156,11 @@ spec fn number_sound(text: [Char]) -> Ending? {
 // True if a number after this text would be part of a figure, or joined to other writing than
 // Hangul.
 spec fn is_joined(before: [Char]) -> Bool {
-  at = before.find_last_where(char => not (char is '+' | '-' | '#' or is_invisible(char)))
+  at = before.find_last_where(char => not (char is '+' | '-' | '#' or is_invisible_spec(char)))
     else return false
   last = before[at]
   is_mid_figure(before[..at + 1])
-    or not (last.is_space() or hangul_sound(last) is not none or is_opening_mark(last))
+    or not (last.is_space() or hangul_sound(last) is not none or is_opening_mark_spec(last))
 }
 
 spec fn is_mid_figure(text: [Char]) -> Bool {
@@ -183,7 +172,7 @@ spec fn is_mid_figure(text: [Char]) -> Bool {
 
 spec fn may_be_in_accent(char: Char) -> Bool {
   [unicode.Category.nonspacing_mark, :spacing_mark, :enclosing_mark].has(unicode.category(char))
-    or is_invisible(char)
+    or is_invisible_spec(char)
 }
 
 // These are Unicode's ranges for Hangul's syllables and for its letters, modern and old.
@@ -196,7 +185,7 @@ spec fn is_foreign_letter(char: Char) -> Bool {
 spec fn is_figure_separator(char: Char) -> Bool {
   ['.', ':', '/', '\'', '’'].has(char)
     or unicode.category(char) == :space_separator
-    or is_invisible(char)
+    or is_invisible_spec(char)
 }
 
 // The sound is that of the last word that's said, which is a digit or a unit.

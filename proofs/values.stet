@@ -5,7 +5,7 @@ part of hangul
 spec fn is_quote_or_bracket(char: Char) -> Bool { char is '"' | '\'' | '“' | '”' | '‘' | '’' | '[' }
 
 spec fn may_be_passed_over(char: Char) -> Bool {
-  not is_invisible(char) and (is_closing_mark(char) or char is '(' | ')')
+  not is_invisible_spec(char) and (is_closing_mark_spec(char) or char is '(' | ')')
 }
 
 // True if a value has no quote and no [, and the first thing that can be seen of it isn't a closing
@@ -13,7 +13,8 @@ spec fn may_be_passed_over(char: Char) -> Bool {
 spec fn is_plain(value: [Char]) -> Bool {
   every at in 0..value.size {
     not is_quote_or_bracket(value[at])
-      and (not may_be_passed_over(value[at]) or value[..at].any(char => not is_invisible(char)))
+      and (not may_be_passed_over(value[at])
+        or value[..at].any(char => not is_invisible_spec(char)))
   }
 }
 
@@ -177,7 +178,7 @@ proof fn sound_is_the_values(
 
   require insertions.has(insertion)
   require insertion.0 == encoded(start).size and encoded(start + unread).size <= insertion.1
-  require unread.any(char => not is_invisible(char))
+  require unread.any(char => not is_invisible_spec(char))
   require every char in unread { char is not '0'..='9' }
 
   claim sound is none or sound == sound_behind_marks(unread, is_stray_alone, [])
@@ -187,7 +188,7 @@ proof fn sound_is_the_values(
   spec last = unread[unread.size - 1]
   spec before = unread[..unread.size - 1]
   prove holds(insertion, encoded(start + before).size)
-  if before.any(char => not is_invisible(char)) {
+  if before.any(char => not is_invisible_spec(char)) {
     sound_is_the_values(
       start,
       before,
@@ -208,7 +209,7 @@ proof fn sound_is_the_values(
     spec said = before[..at - start.size]
     prove opening_parenthesis(before, []) == said.size
     encoding_is_cut(start + before, at)
-    if said.any(char => not is_invisible(char)) {
+    if said.any(char => not is_invisible_spec(char)) {
       sound_is_the_values(start, said, insertion, insertions, is_stray, is_stray_alone)
     } else {
       invisible_start_is_first(start, said, insertion, insertions)
@@ -224,8 +225,8 @@ proof fn invisible_start_is_first(
 ) {
   require insertions.has(insertion)
   require insertion.0 == encoded(start).size and encoded(start + hidden).size < insertion.1
-  require every char in hidden { is_invisible(char) }
+  require every char in hidden { is_invisible_spec(char) }
   claim is_first_in_value(start + hidden, insertions)
 
-  encoding_grows(start + hidden, start.size, suffix_start(start + hidden, is_invisible))
+  encoding_grows(start + hidden, start.size, suffix_start(start + hidden, is_invisible_spec))
 }

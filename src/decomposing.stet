@@ -13,13 +13,6 @@ pub fn decompose(text: Str) -> Text {
   text_of(keys_of(text).map(key => key.char()))
 }
 
-// `Text.from_chars`, with its result stated in the terms that this package's claims use.
-fn text_of(chars: [Char]) -> Text {
-  claim chars_of(result) == chars
-
-  Text.from_chars(chars)
-}
-
 // One press of a key. Its vowel is never a compound.
 type Keystroke = consonant(Consonant) | vowel(Vowel) | other(Char)
 

@@ -2,8 +2,6 @@
 
 part of hangul
 
-import unicode
-
 // The sounds that particles tell apart. ㄹ (rieul) has its own case because 로 follows it, where
 // other consonants take 으로.
 pub type Ending = vowel | rieul | consonant
@@ -61,31 +59,22 @@ fn ending_with(word: Str, insertions: [Insertion]) -> Ending? {
       said = try said_before_parenthesis(rest, insertions)
       proof brackets_stay_right(brackets, said, rest, insertions)
       rest = said
-    } else if not is_silent(char) {
+    } else if not is_closing_mark(char) and not is_invisible(char) {
       break
     }
 
     // Once all of a value has been passed over, any sound would be that of another word.
-    if not unicode.is_default_ignorable(char) and starts_a_value(rest, insertions) { return none }
+    if not is_invisible(char) and starts_a_value(rest, insertions) { return none }
   }
 
   none
 }
 
 fn ends_with_digit(text: Str) -> Bool {
-  claim result == (last_except(chars_of(text), is_invisible) is some('0'..='9'))
+  claim result == (last_except(chars_of(text), is_invisible_spec) is some('0'..='9'))
 
-  (visible, _) = split_suffix_where(text, char => unicode.is_default_ignorable(char))
+  (visible, _) = split_suffix_where(text, is_invisible)
   last_char(visible) is some('0'..='9')
-}
-
-// Symbols such as % and * aren't here, since they're said aloud or hide a letter.
-fn is_silent(char: Char) -> Bool {
-  claim result == (is_closing_mark(char) or is_invisible(char))
-
-  char is '"' | '\'' | '`' | '’' | '”' | '»' | '」' | '』' | '〉' | '》' | '】' | ']' | '>'
-    or char is '.' | '!' | '?' | '…' | '~'
-    or unicode.is_default_ignorable(char)
 }
 
 // Takes the text up to a closing parenthesis, and returns the part that a particle agrees with.

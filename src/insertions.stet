@@ -2,8 +2,6 @@
 
 part of hangul
 
-import unicode
-
 // Where one insertion of a value starts and ends in a message, in bytes.
 type Insertion = (Int, Int)
 
@@ -52,7 +50,7 @@ fn starts_a_value(before: Str, insertions: [Insertion]) -> Bool {
 
   proof text_encodes(before)
   index = insertion_at(insertions, before.size) else return false
-  (visible, _) = split_suffix_where(before, char => unicode.is_default_ignorable(char))
+  (visible, _) = split_suffix_where(before, is_invisible)
   proof text_encodes(visible)
   visible.size <= insertions[index].0
 }

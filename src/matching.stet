@@ -2,8 +2,6 @@
 
 part of hangul
 
-import unicode
-
 // One character of a name, which is `start..end` of its Chars. Only a decomposed (NFD) block or an
 // emoji has more than one Char.
 type Character { start: Size, end: Size, keys: List<Keystroke> }
@@ -19,15 +17,12 @@ fn search_keys(chars: [Char]) -> List<Keystroke> {
     invariant keys == searched(keys_for(chars[..at]))
 
     proof char_is_searched(char)
-    if not char.is_space() and not is_unseen(char) { push_keys(edit keys, char.lower_ascii()) }
+    if not char.is_space() and not is_invisible_to_search(char) {
+      push_keys(edit keys, char.lower_ascii())
+    }
   }
 
   keys
-}
-
-// The tags that spell a regional flag are invisible too, but they tell one flag from another.
-fn is_unseen(char: Char) -> Bool {
-  unicode.is_default_ignorable(char) and char is not '\u{e0020}'..='\u{e007f}'
 }
 
 // Returns a name's characters, apart from those that have no keys.

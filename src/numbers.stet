@@ -37,13 +37,11 @@ fn digits_ending(digits: Str) -> Ending? {
 fn may_precede_number(before: Str) -> Bool {
   claim result == not is_joined(chars_of(before))
 
-  (rest, _) = split_suffix_where(before, char => {
-    char is '+' | '-' | '#' or unicode.is_default_ignorable(char)
-  })
+  (rest, _) = split_suffix_where(before, char => { char is '+' | '-' | '#' or is_invisible(char) })
 
   if leaves_a_figure_open(rest) { return false }
   char = last_char(rest) else return true
-  char.is_space() or hangul_ending(char) is not none or is_opener(char)
+  char.is_space() or hangul_ending(char) is not none or is_opening_mark(char)
 }
 
 // Returns true if digits after this text may be the last part of something longer, as they are in
@@ -54,7 +52,7 @@ fn leaves_a_figure_open(text: Str) -> Bool {
   (rest, _) = split_suffix_where(text, char => {
     char is '.' | ':' | '/' | '\'' | '’'
       or unicode.category(char) == :space_separator
-      or unicode.is_default_ignorable(char)
+      or is_invisible(char)
   })
 
   char = last_char(rest) else return false
@@ -68,16 +66,10 @@ fn ends_with_foreign_letter(text: Str) -> Bool {
 
   (bare, _) = split_suffix_where(text, char => {
     unicode.category(char) is :nonspacing_mark | :spacing_mark | :enclosing_mark
-      or unicode.is_default_ignorable(char)
+      or is_invisible(char)
   })
 
   last_char(bare) is some(char) and unicode.is_letter(char) and not is_hangul(char)
-}
-
-// Old Hangul is included, though its sounds are unknown.
-fn is_hangul(letter: Char) -> Bool {
-  letter is '가'..='힣' | 'ㄱ'..='ㆎ'
-    or letter is '\u{1100}'..='\u{11ff}' | '\u{a960}'..='\u{a97f}' | '\u{d7b0}'..='\u{d7ff}'
 }
 
 table digit_ending(digit: u8) -> Ending? {

@@ -3,8 +3,6 @@
 
 part of hangul
 
-import unicode
-
 // Returns true if the mark is a quote, and the text before it has left no quotation of its kind
 // open. In a message, a quote can only close one that came from the same place.
 fn closes_nothing(before: Str, mark: Char, insertions: [Insertion]) -> Bool {
@@ -20,7 +18,7 @@ fn closes_nothing(before: Str, mark: Char, insertions: [Insertion]) -> Bool {
 
   // A straight quote looks the same at both ends, so it only opens a quotation if it starts a word.
   (outside, _) = split_suffix_where(earlier, char => {
-    (is_opener(char) and char != mark) or unicode.is_default_ignorable(char)
+    (is_opening_mark(char) and char != mark) or is_invisible(char)
   })
 
   last_char(outside) is some(char) and not char.is_space()
@@ -73,9 +71,8 @@ fn through_opening_bracket(before: Str) -> Str? {
   claim if result is some(start) { ends_at_last_bracket(start, before) }
 
   (through_bracket, _) = split_suffix_where(before, char => char != '[')
-  (outside, _) = split_suffix_where(through_bracket, char => {
-    is_opener(char) or unicode.is_default_ignorable(char)
-  })
+  (outside, _) =
+    split_suffix_where(through_bracket, char => { is_opening_mark(char) or is_invisible(char) })
 
   if last_char(outside) is some(char) and not char.is_space() { none } else { through_bracket }
 }
@@ -98,10 +95,4 @@ fn through_template_bracket(message: Str, insertions: [Insertion]) -> Str {
     rest = through_bracket
     if pop_char(edit rest) is none or is_in_template(rest, insertions) { return through_bracket }
   }
-}
-
-fn is_opener(char: Char) -> Bool {
-  claim result == is_opening_mark(char)
-
-  char is '"' | '\'' | '`' | '‘' | '“' | '«' | '「' | '『' | '〈' | '《' | '【' | '[' | '<' | '('
 }

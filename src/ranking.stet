@@ -89,7 +89,7 @@ fn match_at(first: Size, query: [Keystroke], name: [Char], characters: [Characte
     :whole_name
   } else if first == 0 {
     :start_of_name
-  } else if name[..start].last_where(char => not is_unseen(char)) is some(previous)
+  } else if name[..start].last_where(char => not is_invisible_to_search(char)) is some(previous)
       and parts_words(previous) {
     :start_of_word
   } else {

@@ -36,8 +36,8 @@ fn model_try(query: Str, name: Str) -> (Int, Text)? {
   var matches = List<(Int, Text)>()
   for start in 0..characters.size {
     for end in start + 1..=characters.size {
-      if is_ignored(characters[start]) or is_ignored(characters[end - 1]) { continue }
-      run = characters[start..end].filter(character => not is_ignored(character))
+      if has_no_keys(characters[start]) or has_no_keys(characters[end - 1]) { continue }
+      run = characters[start..end].filter(character => not has_no_keys(character))
       if not can_use_up(run, keys) { continue }
 
       before = characters[..start].join("")
@@ -51,16 +51,16 @@ fn model_try(query: Str, name: Str) -> (Int, Text)? {
   try matches.sorted_by(((rank, _)) => rank).first()
 }
 
-pub fn model_is_unseen(char: Char) -> Bool {
+pub fn model_is_invisible_to_search(char: Char) -> Bool {
   not is_visible(char) and not (0xe0020 <= Int(char) <= 0xe007f)
 }
 
-fn is_ignored(text: Str) -> Bool {
-  text.chars.all(char => char.is_space() or model_is_unseen(char))
+fn has_no_keys(text: Str) -> Bool {
+  text.chars.all(char => char.is_space() or model_is_invisible_to_search(char))
 }
 
 fn model_keys(text: Str) -> List<Char> {
-  decompose(text.lower_ascii()).chars.filter(key => not is_ignored("{key}"))
+  decompose(text.lower_ascii()).chars.filter(key => not has_no_keys("{key}"))
 }
 
 fn is_block(text: Str) -> Bool { unicode.nfc(text).char_list() is ['가'..='힣'] }
@@ -107,11 +107,11 @@ fn can_use_up(run: [Text], keys: [Char]) -> Bool {
 }
 
 fn model_place(before: Str, after: Str) -> Int {
-  if is_ignored(before) {
-    return if is_ignored(after) { 1 } else { 2 }
+  if has_no_keys(before) {
+    return if has_no_keys(after) { 1 } else { 2 }
   }
 
-  previous = before.char_list().last_where(char => not model_is_unseen(char))
+  previous = before.char_list().last_where(char => not model_is_invisible_to_search(char))
     else panic("this isn't all ignored")
   is_punctuation = unicode.category(previous) is :connector_punctuation | :dash_punctuation
     | :open_punctuation | :close_punctuation | :initial_punctuation | :final_punctuation

@@ -3,7 +3,7 @@
 
 import ./helpers { all_texts, chars_where, picked_text }
 import ./search_helpers { listed, shown }
-import ./search_model { in_english, model_is_unseen, model_match }
+import ./search_model { in_english, model_is_invisible_to_search, model_match }
 
 // These share their keys, so that random queries often match, and in several places.
 const name_parts = "고곡과곿가시ㄱㅅㄳㅗㅏㅘ\u{1100}\u{1169}\u{11a8}\u{119e}aA (+\u{200b}"
@@ -70,13 +70,13 @@ test "a list of names with invisible characters is a plain model's, in its order
 }
 
 test "just white space and invisible characters are ignored, apart from a flag's tags" {
-  ignored = chars_where(char => char.is_space() or model_is_unseen(char))
+  ignored = chars_where(char => char.is_space() or model_is_invisible_to_search(char))
   expect chars_where(char => highlight("1{char}2", "12") is not none) == ignored
   expect chars_where(char => shown("ㄱㅏ", "ㄱ{char}ㅏ") == "|ㄱ{char}ㅏ|") == ignored
 }
 
-fn without_unseen(text: Str) -> Text {
-  Text.from_chars(text.chars.filter(char => not model_is_unseen(char)))
+fn as_seen(text: Str) -> Text {
+  Text.from_chars(text.chars.filter(char => not model_is_invisible_to_search(char)))
 }
 
 // This doesn't go by the rules, but by what the user sees.
@@ -86,8 +86,8 @@ test "queries and names that look the same give results that look the same" (
 ) {
   query = picked_text("ㄱㅗ고r \u{200b}\u{2068}", query_picks)
   names = name_picks.map(picks => picked_text("고곡ㄱr (\u{200b}\u{feff}\u{3164}", picks))
-  expect listed(query, names).map(((position, pieces)) => (position, without_unseen(pieces)))
-    == listed(without_unseen(query), names.map(name => without_unseen(name)))
+  expect listed(query, names).map(((position, pieces)) => (position, as_seen(pieces)))
+    == listed(as_seen(query), names.map(name => as_seen(name)))
 }
 
 const emoji_parts = "👩🏽\u{200d}\u{fe0f}🇰🇷1\u{20e3}"

@@ -1,7 +1,13 @@
-// Reads text from its end, with each result stated in the characters that this package's claims
-// use.
+// Builds text and reads it from its end, with each result stated in the characters that this
+// package's claims use.
 
 part of hangul
+
+fn text_of(chars: [Char]) -> Text {
+  claim chars_of(result) == chars
+
+  Text.from_chars(chars)
+}
 
 fn last_char(text: Str) -> Char? {
   claim result == chars_of(text).last()
