@@ -5,10 +5,11 @@ pub module
 
 part src/text, src/kinds
 part src/letters, src/syllables, src/decomposing, src/composing, src/initials
-part src/endings, src/quotes, src/numbers, src/particles
+part src/endings, src/marks, src/brackets, src/numbers, src/particles
 part src/templates, src/insertions
 part src/keyboard, src/emoji, src/matching, src/ranking, src/searching
-part proofs/text, proofs/kinds, proofs/typing, proofs/sounds, proofs/particles
+part proofs/text, proofs/kinds, proofs/typing
+part proofs/sounds, proofs/brackets, proofs/numbers, proofs/particles
 part proofs/messages, proofs/filling, proofs/parentheses, proofs/values
 part proofs/cuts, proofs/finding, proofs/retrying
 

@@ -27,26 +27,30 @@ spec fn sound_behind_marks(
     return if has_stray_quote { none } else { number_sound(text) }
   }
 
+  sound_behind_marks(
+    try left_to_read(before, last, insertions),
+    has_stray_quote or is_stray_quote(before, last, insertions),
+    insertions,
+  )
+}
+
+// What's left of this text once the character after it has been passed over, if it can be.
+spec fn left_to_read(before: [Char], last: Char, insertions: [(Int, Int)]) -> [Char]? {
   if last == '.' and last_except(before, is_invisible_spec) is some('0'..='9') { return none }
   if last == ']' and (is_in_footnote(before) or is_in_own_footnote(before, insertions)) {
     return none
   }
 
-  if is_closing_mark_spec(last) or is_invisible_spec(last) {
-    if not is_invisible_spec(last) and is_first_in_value(before, insertions) { return none }
-    return sound_behind_marks(
-      before,
-      has_stray_quote or is_stray_quote(before, last, insertions),
-      insertions,
-    )
+  if is_invisible_spec(last) { return before }
+  if is_closing_mark_spec(last) {
+    return if is_first_in_value(before, insertions) { none } else { before }
   }
 
   if last != ')' { return none }
 
   at = try opening_parenthesis(before, insertions)
   said = if at == 0 { before } else { before[..at] }
-  if is_first_in_value(said, insertions) { return none }
-  sound_behind_marks(said, has_stray_quote, insertions)
+  if is_first_in_value(said, insertions) { none } else { said }
 }
 
 // The ( that pairs with a ) after this text.
@@ -207,96 +211,4 @@ spec fn digits_sound(digits: [Char]) -> Ending? {
       try ['만', '억', '조', '경', '해'].get(zeros / 4 - 1)
     }
   )
-}
-
-// Each [ that's remembered, and that's still in the text, is its nearest and starts a word.
-spec fn Brackets.are_right_for(self, text: Str, insertions: [(Int, Int)]) -> Bool {
-  (if @through_nearest is some(start) and start.size <= text.size {
-    ends_at_last_bracket(start, text) and not is_in_footnote(chars_of(text))
-  })
-    and if @through_own is some(start) and start.size <= text.size {
-      ends_at_own_bracket(start, text, insertions) and not is_in_footnote(chars_of(start))
-    }
-}
-
-proof fn brackets_stay_right(
-  brackets: Brackets,
-  shorter: Str,
-  text: Str,
-  insertions: [(Int, Int)],
-) {
-  require text.starts_with(shorter) and brackets.are_right_for(text, insertions)
-  claim brackets.are_right_for(shorter, insertions)
-
-  if brackets.through_nearest is some(start) { bracket_stays_last(start, shorter, text) }
-  if brackets.through_own is some(start) {
-    own_bracket_stays_last(start, shorter, text, insertions)
-  }
-}
-
-spec fn ends_at_last_bracket(start: Str, text: Str) -> Bool {
-  text.starts_with(start)
-    and chars_of(start).size == suffix_start(chars_of(text), char => char != '[')
-}
-
-// Cutting a text after its last [ doesn't change what a ] would close.
-proof fn bracket_stays_last(start: Str, shorter: Str, text: Str) {
-  require text.starts_with(shorter)
-  claim if ends_at_last_bracket(start, text) and start.size <= shorter.size {
-    ends_at_last_bracket(start, shorter)
-      and is_in_footnote(chars_of(shorter)) == is_in_footnote(chars_of(text))
-  }
-
-  if text.starts_with(start) and start.size <= shorter.size { chars_of_prefix(start, shorter) }
-}
-
-spec fn ends_at_own_bracket(start: Str, text: Str, insertions: [(Int, Int)]) -> Bool {
-  text.starts_with(start) and chars_of(start) == up_to_own_bracket(chars_of(text), insertions)
-}
-
-// Nor does cutting it after the template's last [ change what the template's ] would close.
-proof fn own_bracket_stays_last(start: Str, shorter: Str, text: Str, insertions: [(Int, Int)]) {
-  require text.starts_with(shorter)
-  claim if ends_at_own_bracket(start, text, insertions) and start.size <= shorter.size {
-    ends_at_own_bracket(start, shorter, insertions)
-  }
-
-  if ends_at_own_bracket(start, text, insertions) and start.size <= shorter.size {
-    chars_of_prefix(start, shorter)
-    own_bracket_is_kept(chars_of(text), chars_of(shorter).size, insertions)
-  }
-}
-
-proof fn own_bracket_is_kept(text: [Char], end: Int, insertions: [(Int, Int)]) {
-  require up_to_own_bracket(text, insertions).size <= end <= text.size
-  claim up_to_own_bracket(text[..end], insertions) == up_to_own_bracket(text, insertions)
-  decreases text.size
-
-  if text.find_last_where(char => char == '[') is some(at) and end <= at {
-    own_bracket_is_kept(text[..at], end, insertions)
-  }
-}
-
-proof fn commas_are_dropped(number: Str, digits: Str) {
-  require every char in chars_of(number) { Int(char) < 128 }
-  require digits == number.bytes.replace(",", "")
-  claim digits.bytes.map(byte => Char(byte)) == chars_of(number).filter(char => char != ',')
-
-  ascii_is_its_bytes(number)
-  replacing_commas_filters(number)
-}
-
-proof fn replacing_commas_filters(bytes: [u8]) {
-  claim bytes.replace(",", "") == bytes.filter(byte => byte != ',')
-
-  if bytes.find_bytes(",") is some(at) {
-    replacing_commas_filters(bytes[at + 1..])
-    prove bytes == bytes[..at] + [','] + bytes[at + 1..]
-  }
-}
-
-proof fn points_are_counted(bytes: [u8]) {
-  claim bytes.count_occurrences(".") == bytes.count(byte => byte == '.')
-
-  if bytes.find_bytes(".") is some(at) { points_are_counted(bytes[at + 1..]) }
 }

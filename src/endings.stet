@@ -31,71 +31,25 @@ fn ending_with(word: Str, insertions: [Insertion]) -> Ending? {
   claim result == sound_with(chars_of(word), insertions)
 
   var rest = word, may_have_unit = false, brackets = Brackets {}
-  while pop_char(edit rest) is some(char) {
-    invariant rest.size <= word.size and rest == word.bytes[..rest.size]
+  loop {
     invariant sound_behind_marks(chars_of(rest), may_have_unit, insertions)
       == sound_with(chars_of(word), insertions)
     invariant brackets.are_right_for(rest, insertions)
+    decreases rest.size
 
-    if hangul_ending(char) is some(sound) { return sound }
-    if char.is_digit() {
-      return if may_have_unit { none } else { number_ending(word.first_bytes(rest.size + 1)) }
+    var before = rest
+    last = try pop_char(edit before)
+    if hangul_ending(last) is some(sound) { return sound }
+    if last.is_digit() {
+      return if may_have_unit { none } else { number_ending(rest) }
     }
 
-    // 27" ends with 인치, and 6' with 피트.
-    if closes_nothing(rest, char, insertions) { may_have_unit = true }
+    // A quote that closes nothing may be a unit: 27" ends with 인치, and 6' with 피트.
+    may_have_unit = may_have_unit or closes_nothing(before, last, insertions)
 
-    proof brackets_stay_right(
-      brackets,
-      rest,
-      word.first_bytes(rest.size + char.utf8_size()),
-      insertions,
-    )
-    if char == ']' and brackets.may_end_footnote(rest, insertions) { return none }
-
-    // A date such as 2027. 1. 2. ends with an unwritten 일.
-    if char == '.' and ends_with_digit(rest) { return none }
-    if char == ')' {
-      said = try said_before_parenthesis(rest, insertions)
-      proof brackets_stay_right(brackets, said, rest, insertions)
-      rest = said
-    } else if not is_closing_mark(char) and not is_invisible(char) {
-      break
-    }
-
-    // Once all of a value has been passed over, any sound would be that of another word.
-    if not is_invisible(char) and starts_a_value(rest, insertions) { return none }
+    proof brackets_stay_right(brackets, before, rest, insertions)
+    rest = try pass_over(before, last, edit brackets, insertions)
   }
-
-  none
-}
-
-fn ends_with_digit(text: Str) -> Bool {
-  claim result == (last_except(chars_of(text), is_invisible_spec) is some('0'..='9'))
-
-  (visible, _) = split_suffix_where(text, is_invisible)
-  last_char(visible) is some('0'..='9')
-}
-
-// Takes the text up to a closing parenthesis, and returns the part that a particle agrees with.
-// Parentheses that touch a word are an aside to it. After a space they may be an aside or a word of
-// their own, so the space is left to make the sound unknown.
-fn said_before_parenthesis(text: Str, insertions: [Insertion]) -> Str? {
-  spec chars = chars_of(text)
-  proved require are_in_order(insertions)
-  claim if opening_parenthesis(chars, insertions) is some(at) {
-    result is some(said) and chars_of(said) == if at == 0 { chars } else { chars[..at] }
-  } else {
-    result is none
-  }
-
-  claim if result is some(said) { text.starts_with(said) }
-
-  (opened, _) = split_suffix_where(text, char => char is not '(' | ')')
-  var before = opened
-  if pop_char(edit before) != '(' { return none }
-  if not have_one_source(before, text, insertions) { return none }
-  if before.is_empty() { text } else { before }
 }
 
 // A lone letter is read by its name. A consonant's name ends with a consonant, as in 기역, and only

@@ -1,6 +1,5 @@
 // Tries every short way to put marks in a template and its values, against a plain model.
 
-import /hangul { Particle, fill }
 import ./helpers { all_lists, all_texts, is_visible, picked }
 
 // One character of a message. A value's source is its position among the template's pieces.
@@ -35,7 +34,7 @@ fn mixes_sources(written: [Written]) -> Bool {
     if last == Written { char: ']', source: from_template }
         and rest.find_last_where(one => one == Written { char: '[', source: from_template })
           is some(at)
-        and not starts_a_word(rest[..at]) {
+        and not model_starts_a_word(rest[..at]) {
       return true
     }
 
@@ -50,7 +49,7 @@ fn mixes_sources(written: [Written]) -> Bool {
   false
 }
 
-fn starts_a_word(before: [Written]) -> Bool {
+fn model_starts_a_word(before: [Written]) -> Bool {
   previous = before.last_where(one => is_visible(one.char) and not opening_marks.has(one.char))
     else return true
   previous.char.is_space()
