@@ -3,7 +3,7 @@
 part of hangul
 
 // Each [ that's remembered, and that's still in the text, is its nearest and starts a word.
-spec fn Brackets.are_right_for(self, text: Str, insertions: [(Int, Int)]) -> Bool {
+spec fn Brackets.are_right_for(self, text: Str, insertions: [Insertion]) -> Bool {
   (if @nearest_end is some(end) and end <= text.size {
     text.slice(0, end) is some(start)
       and ends_at_last_bracket(start, text)
@@ -16,12 +16,7 @@ spec fn Brackets.are_right_for(self, text: Str, insertions: [(Int, Int)]) -> Boo
     }
 }
 
-proof fn brackets_stay_right(
-  brackets: Brackets,
-  shorter: Str,
-  text: Str,
-  insertions: [(Int, Int)],
-) {
+proof fn brackets_stay_right(brackets: Brackets, shorter: Str, text: Str, insertions: [Insertion]) {
   require text.starts_with(shorter) and brackets.are_right_for(text, insertions)
   claim brackets.are_right_for(shorter, insertions)
 
@@ -50,12 +45,12 @@ proof fn bracket_stays_last(start: Str, shorter: Str, text: Str) {
   if text.starts_with(start) and start.size <= shorter.size { chars_of_prefix(start, shorter) }
 }
 
-spec fn ends_at_own_bracket(start: Str, text: Str, insertions: [(Int, Int)]) -> Bool {
+spec fn ends_at_own_bracket(start: Str, text: Str, insertions: [Insertion]) -> Bool {
   text.starts_with(start) and chars_of(start) == up_to_own_bracket(chars_of(text), insertions)
 }
 
 // Nor does cutting it after the template's last [ change what the template's ] would close.
-proof fn own_bracket_stays_last(start: Str, shorter: Str, text: Str, insertions: [(Int, Int)]) {
+proof fn own_bracket_stays_last(start: Str, shorter: Str, text: Str, insertions: [Insertion]) {
   require text.starts_with(shorter)
   claim if ends_at_own_bracket(start, text, insertions) and start.size <= shorter.size {
     ends_at_own_bracket(start, shorter, insertions)
@@ -67,7 +62,7 @@ proof fn own_bracket_stays_last(start: Str, shorter: Str, text: Str, insertions:
   }
 }
 
-proof fn own_bracket_is_kept(text: [Char], end: Int, insertions: [(Int, Int)]) {
+proof fn own_bracket_is_kept(text: [Char], end: Int, insertions: [Insertion]) {
   require up_to_own_bracket(text, insertions).size <= end <= text.size
   claim up_to_own_bracket(text[..end], insertions) == up_to_own_bracket(text, insertions)
   decreases text.size

@@ -121,7 +121,8 @@ pub proof fn stray_opening_parenthesis_gets_both_forms(
     spec closed = with_value + [Part.byte(')')]
     prove message_of(with_value, values) == message.bytes + value
     prove message_of(closed, values) == message.bytes + value + ")"
-    prove insertions_in(with_value, values).has((message.size, message.size + value.size))
+    prove insertions_in(with_value, values)
+      .has(Insertion { start: message.size, end: message.size + value.size })
     prove insertions_in(closed, values) == insertions_in(with_value, values)
     texts_are_joined(message, value)
     utf8_join(message, value)
@@ -158,7 +159,7 @@ pub proof fn value_gets_its_own_particle_or_both(
     sound_is_the_values(
       chars_of(message),
       chars_of(value),
-      (message.size, message.size + value.size),
+      Insertion { start: message.size, end: message.size + value.size },
       insertions,
       false,
       false,
@@ -202,7 +203,7 @@ proof fn particle_follows_value(longer: Str, template: Str, values: [(Str, Str)]
   claim if fill(template, values) returns message and parts_of(template) is some(parts) {
     insertions = insertions_in(parts + [Part.value("a".bytes)], values)
     sound = sound_with(chars_of(message) + chars_of(value), insertions)
-    insertions.has((message.size, message.size + value.size))
+    insertions.has(Insertion { start: message.size, end: message.size + value.size })
       and fill(longer, values) == message + value + Particle.i_ga.after_sound(sound)
   }
 
@@ -218,7 +219,8 @@ proof fn particle_follows_value(longer: Str, template: Str, values: [(Str, Str)]
     spec with_value = parts + [Part.value("a".bytes)]
     spec sound = sound_with(chars_of(message) + chars_of(value), insertions_in(with_value, values))
     prove message_of(with_value, values) == message.bytes + value
-    prove insertions_in(with_value, values).has((message.size, message.size + value.size))
+    prove insertions_in(with_value, values)
+      .has(Insertion { start: message.size, end: message.size + value.size })
     texts_are_joined(message, value)
     prove message_of(with_value + [Part.particle(:i_ga)], values)
       == message.bytes + value + Particle.i_ga.after_sound(sound)

@@ -78,12 +78,15 @@ spec fn message_of(parts: [Part], values: [(Str, Str)]) -> [u8] {
 }
 
 // Where each value starts and ends in the message. All the rest is the template's.
-spec fn insertions_in(parts: [Part], values: [(Str, Str)]) -> [(Int, Int)] {
+spec fn insertions_in(parts: [Part], values: [(Str, Str)]) -> [Insertion] {
   part = parts.last() else return []
   earlier = parts[..parts.size - 1]
+  (start, end) = (message_of(earlier, values).size, message_of(parts, values).size)
+
+  // Only a proof's message can be too long for an Int.
   insertions_in(earlier, values)
-    + if part is :value(_) {
-      [(message_of(earlier, values).size, message_of(parts, values).size)]
+    + if part is :value(_) and max(start, end) <= Int.max_value() {
+      [Insertion { start, end }]
     } else {
       []
     }

@@ -16,10 +16,10 @@ spec fn have_no_strays(values: [(Str, Str)]) -> Bool {
   every value in values { has_no_stray(value.1) }
 }
 
-spec fn hold_no_strays(insertions: [(Int, Int)], message: [u8]) -> Bool {
+spec fn hold_no_strays(insertions: [Insertion], message: [u8]) -> Bool {
   every insertion in insertions {
-    0 <= insertion.0 <= insertion.1 <= message.size
-      and has_no_stray(message[insertion.0..insertion.1])
+    0 <= insertion.start <= insertion.end <= message.size
+      and has_no_stray(message[insertion.start..insertion.end])
   }
 }
 
@@ -31,7 +31,7 @@ proof fn insertions_are_values(parts: [Part], values: [(Str, Str)]) {
   if not parts.is_empty() { insertions_are_values(parts[..parts.size - 1], values) }
 }
 
-proof fn pair_is_not_split(message: [u8], opening: Int, closing: Int, insertions: [(Int, Int)]) {
+proof fn pair_is_not_split(message: [u8], opening: Int, closing: Int, insertions: [Insertion]) {
   require 0 <= opening < closing < message.size
   require message[opening] == '(' and message[closing] == ')'
   require every at in opening + 1..closing { not is_parenthesis(message[at]) }
@@ -39,10 +39,15 @@ proof fn pair_is_not_split(message: [u8], opening: Int, closing: Int, insertions
   claim every insertion in insertions { holds(insertion, opening) == holds(insertion, closing) }
 }
 
-proof fn stray_closing_is_split(start: [Char], value: [Char], insertions: [(Int, Int)]) {
-  spec insertion = (encoded(start).size, encoded(start + value).size)
+// True if one of the insertions is just this value, where it follows `start`.
+spec fn is_inserted(start: [Char], value: [Char], insertions: [Insertion]) -> Bool {
+  any insertion in insertions {
+    insertion.start == encoded(start).size and insertion.end == encoded(start + value).size
+  }
+}
 
-  require insertions.has(insertion)
+proof fn stray_closing_is_split(start: [Char], value: [Char], insertions: [Insertion]) {
+  require is_inserted(start, value, insertions)
   require value.last() == ')' and every char in value { char != '(' }
 
   claim sound_with(start + value, insertions) is none
@@ -53,11 +58,10 @@ proof fn stray_closing_is_split(start: [Char], value: [Char], insertions: [(Int,
   }
 }
 
-proof fn stray_opening_is_split(start: [Char], value: [Char], insertions: [(Int, Int)]) {
+proof fn stray_opening_is_split(start: [Char], value: [Char], insertions: [Insertion]) {
   spec before = start + value
-  spec insertion = (encoded(start).size, encoded(before).size)
 
-  require insertions.has(insertion)
+  require is_inserted(start, value, insertions)
   require value.has('(')
 
   claim sound_with(before + [')'], insertions) is none

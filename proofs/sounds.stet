@@ -7,8 +7,8 @@ import unicode
 
 spec fn sound_of(text: [Char]) -> Ending? { sound_with(text, []) }
 
-// The sound of a message. Each insertion is where a value starts and ends in it, in bytes.
-spec fn sound_with(text: [Char], insertions: [(Int, Int)]) -> Ending? {
+// The sound of a message. All of it but the insertions is the template's.
+spec fn sound_with(text: [Char], insertions: [Insertion]) -> Ending? {
   sound_behind_marks(text, false, insertions)
 }
 
@@ -16,7 +16,7 @@ spec fn sound_with(text: [Char], insertions: [(Int, Int)]) -> Ending? {
 spec fn sound_behind_marks(
   text: [Char],
   has_stray_quote: Bool,
-  insertions: [(Int, Int)],
+  insertions: [Insertion],
 ) -> Ending? {
   decreases text.size
 
@@ -35,7 +35,7 @@ spec fn sound_behind_marks(
 }
 
 // What's left of this text once the character after it has been passed over, if it can be.
-spec fn left_to_read(before: [Char], last: Char, insertions: [(Int, Int)]) -> [Char]? {
+spec fn left_to_read(before: [Char], last: Char, insertions: [Insertion]) -> [Char]? {
   if last == '.' and last_except(before, is_invisible_spec) is some('0'..='9') { return none }
   if last == ']' and (is_in_footnote(before) or is_in_own_footnote(before, insertions)) {
     return none
@@ -54,29 +54,29 @@ spec fn left_to_read(before: [Char], last: Char, insertions: [(Int, Int)]) -> [C
 }
 
 // The ( that pairs with a ) after this text.
-spec fn opening_parenthesis(before: [Char], insertions: [(Int, Int)]) -> Int? {
+spec fn opening_parenthesis(before: [Char], insertions: [Insertion]) -> Int? {
   at = try before.find_last_where(char => char is '(' | ')')
   if before[at] == ')' or is_split(before[..at], before, insertions) { none } else { at }
 }
 
 // True if a value holds one of the marks that follow these two texts, but not the other.
-spec fn is_split(to_opening: [Char], to_closing: [Char], insertions: [(Int, Int)]) -> Bool {
+spec fn is_split(to_opening: [Char], to_closing: [Char], insertions: [Insertion]) -> Bool {
   (opening, closing) = (encoded(to_opening).size, encoded(to_closing).size)
   any insertion in insertions { holds(insertion, opening) != holds(insertion, closing) }
 }
 
 // True if the mark that follows this text is the first thing that can be seen of a value.
-spec fn is_first_in_value(before: [Char], insertions: [(Int, Int)]) -> Bool {
+spec fn is_first_in_value(before: [Char], insertions: [Insertion]) -> Bool {
   visible = before[..suffix_start(before, is_invisible_spec)]
   any insertion in insertions {
-    holds(insertion, encoded(before).size) and encoded(visible).size <= insertion.0
+    holds(insertion, encoded(before).size) and encoded(visible).size <= insertion.start
   }
 }
 
-spec fn holds(insertion: (Int, Int), at: Int) -> Bool { insertion.0 <= at < insertion.1 }
+spec fn holds(insertion: Insertion, at: Int) -> Bool { insertion.start <= at < insertion.end }
 
 // True if the mark is a quote that closes no quotation.
-spec fn is_stray_quote(before: [Char], mark: Char, insertions: [(Int, Int)]) -> Bool {
+spec fn is_stray_quote(before: [Char], mark: Char, insertions: [Insertion]) -> Bool {
   if mark is not '"' | '\'' | '”' | '’' { return false }
   at = opening_quote_in(before, mark) else return true
   is_split(before[..at], before, insertions)
@@ -108,11 +108,11 @@ spec fn is_in_footnote(before: [Char]) -> Bool {
 }
 
 // The same for a ] that the template wrote, and the template's own nearest [.
-spec fn is_in_own_footnote(before: [Char], insertions: [(Int, Int)]) -> Bool {
+spec fn is_in_own_footnote(before: [Char], insertions: [Insertion]) -> Bool {
   is_from_template(before, insertions) and is_in_footnote(up_to_own_bracket(before, insertions))
 }
 
-spec fn up_to_own_bracket(text: [Char], insertions: [(Int, Int)]) -> [Char] {
+spec fn up_to_own_bracket(text: [Char], insertions: [Insertion]) -> [Char] {
   decreases text.size
 
   at = text.find_last_where(char => char == '[') else return []
@@ -124,7 +124,7 @@ spec fn up_to_own_bracket(text: [Char], insertions: [(Int, Int)]) -> [Char] {
 }
 
 // True if no value holds the mark that follows this text.
-spec fn is_from_template(before: [Char], insertions: [(Int, Int)]) -> Bool {
+spec fn is_from_template(before: [Char], insertions: [Insertion]) -> Bool {
   every insertion in insertions { not holds(insertion, encoded(before).size) }
 }
 

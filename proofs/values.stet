@@ -22,10 +22,10 @@ spec fn are_plain(values: [(Str, Str)]) -> Bool {
   every value in values { is_plain(chars_of(value.1)) }
 }
 
-spec fn holds_plain_value(insertion: (Int, Int), message: [u8]) -> Bool {
-  0 <= insertion.0 <= insertion.1 <= message.size
-    and is_utf8(message[insertion.0..insertion.1])
-    and is_plain(decoded(message[insertion.0..insertion.1]))
+spec fn holds_plain_value(insertion: Insertion, message: [u8]) -> Bool {
+  0 <= insertion.start <= insertion.end <= message.size
+    and is_utf8(message[insertion.start..insertion.end])
+    and is_plain(decoded(message[insertion.start..insertion.end]))
 }
 
 proof fn insertions_are_plain(parts: [Part], values: [(Str, Str)]) {
@@ -43,7 +43,7 @@ proof fn insertions_are_plain(parts: [Part], values: [(Str, Str)]) {
 }
 
 // What plain values mean for one character of the message.
-spec fn is_plain_at(text: [Char], at: Int, insertions: [(Int, Int)]) -> Bool {
+spec fn is_plain_at(text: [Char], at: Int, insertions: [Insertion]) -> Bool {
   not (0 <= at < text.size)
     or ((not is_quote_or_bracket(text[at]) or is_from_template(text[..at], insertions))
       and not (may_be_passed_over(text[at]) and is_first_in_value(text[..at], insertions)))
@@ -54,19 +54,22 @@ proof fn encoding_grows(text: [Char], a: Int, b: Int) {
   claim (a < b) == (encoded(text[..a]).size < encoded(text[..b]).size)
 }
 
-proof fn value_is_plain_at(text: [Char], start: Int, end: Int, at: Int) {
+proof fn value_is_plain_at(text: [Char], start: Int, end: Int, insertion: Insertion, at: Int) {
   require 0 <= start <= end <= text.size and 0 <= at < text.size
   require is_plain(text[start..end])
-  claim is_plain_at(text, at, [(encoded(text[..start]).size, encoded(text[..end]).size)])
+  require insertion.start == encoded(text[..start]).size
+  require insertion.end == encoded(text[..end]).size
+
+  claim is_plain_at(text, at, [insertion])
 
   encoding_grows(text, at, start)
 }
 
-proof fn insertion_is_plain_at(message: Str, insertion: (Int, Int), at: Int) {
+proof fn insertion_is_plain_at(message: Str, insertion: Insertion, at: Int) {
   require holds_plain_value(insertion, message)
   claim is_plain_at(chars_of(message), at, [insertion])
 
-  (start, end) = insertion
+  Insertion { start, end } = insertion
   if start < end and 0 <= at < chars_of(message).size {
     prove is_utf8(message.bytes[..end])
     chars_of_joined(message[..start], message[start..end], message[..end])
@@ -75,11 +78,11 @@ proof fn insertion_is_plain_at(message: Str, insertion: (Int, Int), at: Int) {
     text_encodes(message[..start])
     spec first = chars_of(message[..start]).size
     spec last = chars_of(message[..end]).size
-    value_is_plain_at(chars_of(message), first, last, at)
+    value_is_plain_at(chars_of(message), first, last, insertion, at)
   }
 }
 
-proof fn message_is_plain_at(message: Str, insertions: [(Int, Int)], at: Int) {
+proof fn message_is_plain_at(message: Str, insertions: [Insertion], at: Int) {
   require every insertion in insertions { holds_plain_value(insertion, message) }
   claim is_plain_at(chars_of(message), at, insertions)
 
@@ -93,7 +96,7 @@ proof fn values_only_hide_a_sound(
   text: [Char],
   is_stray: Bool,
   was_stray: Bool,
-  insertions: [(Int, Int)],
+  insertions: [Insertion],
 ) {
   require is_stray or not was_stray
   claim sound_behind_marks(text, is_stray, insertions) is none
@@ -114,7 +117,7 @@ proof fn values_only_hide_a_sound(
   }
 }
 
-proof fn own_footnote_is_a_footnote(before: [Char], insertions: [(Int, Int)]) {
+proof fn own_footnote_is_a_footnote(before: [Char], insertions: [Insertion]) {
   require every at in 0..before.size {
     before[at] != '[' or is_from_template(before[..at], insertions)
   }
@@ -125,7 +128,7 @@ proof fn own_footnote_is_a_footnote(before: [Char], insertions: [(Int, Int)]) {
 proof fn plain_values_hide_no_sound(
   text: [Char],
   has_stray_quote: Bool,
-  insertions: [(Int, Int)],
+  insertions: [Insertion],
   message: [u8],
 ) {
   require encoded(text).is_prefix_of(message) and hold_no_strays(insertions, message)
@@ -156,8 +159,8 @@ proof fn plain_values_hide_no_sound(
   }
 }
 
-proof fn unit_mark_is_stray(start: [Char], number: [Char], mark: Char, insertions: [(Int, Int)]) {
-  require insertions.has((encoded(start).size, encoded(start + number + [mark]).size))
+proof fn unit_mark_is_stray(start: [Char], number: [Char], mark: Char, insertions: [Insertion]) {
+  require is_inserted(start, number + [mark], insertions)
   require mark is '"' | '\'' | '’' | '”'
   require every char in number { char is not '"' | '\'' | '‘' | '“' }
   claim is_stray_quote(start + number, mark, insertions)
@@ -169,15 +172,15 @@ proof fn unit_mark_is_stray(start: [Char], number: [Char], mark: Char, insertion
 proof fn sound_is_the_values(
   start: [Char],
   unread: [Char],
-  insertion: (Int, Int),
-  insertions: [(Int, Int)],
+  insertion: Insertion,
+  insertions: [Insertion],
   is_stray: Bool,
   is_stray_alone: Bool,
 ) {
   spec sound = sound_behind_marks(start + unread, is_stray, insertions)
 
   require insertions.has(insertion)
-  require insertion.0 == encoded(start).size and encoded(start + unread).size <= insertion.1
+  require insertion.start == encoded(start).size and encoded(start + unread).size <= insertion.end
   require unread.any(char => not is_invisible_spec(char))
   require every char in unread { char is not '0'..='9' }
 
@@ -220,11 +223,11 @@ proof fn sound_is_the_values(
 proof fn invisible_start_is_first(
   start: [Char],
   hidden: [Char],
-  insertion: (Int, Int),
-  insertions: [(Int, Int)],
+  insertion: Insertion,
+  insertions: [Insertion],
 ) {
   require insertions.has(insertion)
-  require insertion.0 == encoded(start).size and encoded(start + hidden).size < insertion.1
+  require insertion.start == encoded(start).size and encoded(start + hidden).size < insertion.end
   require every char in hidden { is_invisible_spec(char) }
   claim is_first_in_value(start + hidden, insertions)
 

@@ -9,7 +9,7 @@ type Brackets { nearest_end: Size? = none, own_end: Size? = none }
 // Takes the text before a ]. Returns true if the nearest [ doesn't start a word, or if the template
 // wrote the ] and its own nearest [ doesn't.
 fn Brackets.may_end_footnote(edit self, before: Str, insertions: [Insertion]) -> Bool {
-  proved require are_in_order(insertions) and @are_right_for(before, insertions)
+  proved require follow_one_another(insertions) and @are_right_for(before, insertions)
   claim result
     == (is_in_footnote(chars_of(before)) or is_in_own_footnote(chars_of(before), insertions))
   claim result or @are_right_for(before, insertions)
@@ -55,7 +55,7 @@ fn through_last_bracket(text: Str) -> Str {
 
 // Returns a message up to and including the template's own last [, or "" if it wrote none.
 fn through_template_bracket(message: Str, insertions: [Insertion]) -> Str {
-  proved require are_in_order(insertions)
+  proved require follow_one_another(insertions)
   claim terminates
   claim message.starts_with(result) and message.slice(0, result.size) == result
   claim last_char(result) is none | some('[')

@@ -26,7 +26,7 @@ pub fn ending(word: Str) -> Ending? {
 
 // The same for a message, in which it matters whether a mark came from a value or the template.
 fn ending_with(word: Str, insertions: [Insertion]) -> Ending? {
-  proved require are_in_order(insertions)
+  proved require follow_one_another(insertions)
   claim terminates
   claim result == sound_with(chars_of(word), insertions)
 

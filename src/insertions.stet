@@ -3,29 +3,30 @@
 part of hangul
 
 // Where one insertion of a value starts and ends in a message, in bytes.
-type Insertion = (Int, Int)
+type Insertion { start: Int, end: Int }
 
-spec fn are_in_order(insertions: [(Int, Int)]) -> Bool {
+// Each insertion ends before the next starts, so they can be searched by halves.
+spec fn follow_one_another(insertions: [Insertion]) -> Bool {
   every later in 0..insertions.size {
-    insertions[later].0 <= insertions[later].1
-      and every earlier in 0..later { insertions[earlier].1 <= insertions[later].0 }
+    insertions[later].start <= insertions[later].end
+      and every earlier in 0..later { insertions[earlier].end <= insertions[later].start }
   }
 }
 
 // Returns the index of the insertion that holds a byte, or none if the template wrote it.
 fn insertion_at(insertions: [Insertion], at: Size) -> Int? {
-  proved require are_in_order(insertions)
+  proved require follow_one_another(insertions)
   claim if result is some(index) { 0 <= index < insertions.size }
   claim every index in 0..insertions.size { holds(insertions[index], at) == (result == index) }
 
-  index = insertions.partition_point(((_, end)) => end <= at)
-  (start, _) = try insertions.get(index)
-  if start <= at { index } else { none }
+  index = insertions.partition_point(insertion => insertion.end <= at)
+  next = try insertions.get(index)
+  if next.start <= at { index } else { none }
 }
 
 // Takes the message up to a mark. Returns true if the template wrote the mark.
 fn is_in_template(before: Str, insertions: [Insertion]) -> Bool {
-  proved require are_in_order(insertions)
+  proved require follow_one_another(insertions)
   claim result == is_from_template(chars_of(before), insertions)
 
   proof text_encodes(before)
@@ -35,7 +36,7 @@ fn is_in_template(before: Str, insertions: [Insertion]) -> Bool {
 // Takes the message up to each of two marks. Returns true if both come from one insertion of a
 // value, or both from the template.
 fn have_one_source(to_opening: Str, to_closing: Str, insertions: [Insertion]) -> Bool {
-  proved require are_in_order(insertions)
+  proved require follow_one_another(insertions)
   claim result == not is_split(chars_of(to_opening), chars_of(to_closing), insertions)
 
   proof text_encodes(to_opening)
@@ -45,12 +46,12 @@ fn have_one_source(to_opening: Str, to_closing: Str, insertions: [Insertion]) ->
 // Takes the message up to a mark. Returns true if a value wrote the mark, and nothing that can be
 // seen before it.
 fn starts_a_value(before: Str, insertions: [Insertion]) -> Bool {
-  proved require are_in_order(insertions)
+  proved require follow_one_another(insertions)
   claim result == is_first_in_value(chars_of(before), insertions)
 
   proof text_encodes(before)
   index = insertion_at(insertions, before.size) else return false
   (visible, _) = split_suffix_where(before, is_invisible)
   proof text_encodes(visible)
-  visible.size <= insertions[index].0
+  visible.size <= insertions[index].start
 }

@@ -11,7 +11,7 @@ inline fn pass_over(
   edit brackets: Brackets,
   insertions: [Insertion],
 ) -> Str? {
-  proved require are_in_order(insertions) and brackets.are_right_for(before, insertions)
+  proved require follow_one_another(insertions) and brackets.are_right_for(before, insertions)
   claim if left_to_read(chars_of(before), char, insertions) is some(chars) {
     result is some(rest) and chars_of(rest) == chars
   } else {
@@ -42,7 +42,7 @@ inline fn pass_over(
 // their own, so the space is left to make the sound unknown.
 fn said_before_parenthesis(text: Str, insertions: [Insertion]) -> Str? {
   spec chars = chars_of(text)
-  proved require are_in_order(insertions)
+  proved require follow_one_another(insertions)
   claim if opening_parenthesis(chars, insertions) is some(at) {
     result is some(said) and chars_of(said) == if at == 0 { chars } else { chars[..at] }
   } else {
@@ -68,7 +68,7 @@ fn ends_with_digit(text: Str) -> Bool {
 // Returns true if the mark is a quote, and the text before it has left no quotation of its kind
 // open. In a message, a quote can only close one that came from the same place.
 fn closes_nothing(before: Str, mark: Char, insertions: [Insertion]) -> Bool {
-  proved require are_in_order(insertions)
+  proved require follow_one_another(insertions)
   claim result == is_stray_quote(chars_of(before), mark, insertions)
 
   opening = opening_quote(mark) else return false

@@ -139,8 +139,8 @@ pub fn Template.fill(self, values: [(Str, Str)]) -> Text fails ValueError {
     // The message so far is what the pieces so far stand for.
     invariant message == message_of(parts_in(@pieces[..at]), values)
     invariant insertions == insertions_in(parts_in(@pieces[..at]), values)
-    invariant are_in_order(insertions)
-    invariant every insertion in insertions { insertion.1 <= message.size }
+    invariant follow_one_another(insertions)
+    invariant every insertion in insertions { insertion.end <= message.size }
 
     proof text_decodes(message)
     if piece is :literal(text) {
@@ -152,7 +152,7 @@ pub fn Template.fill(self, values: [(Str, Str)]) -> Text fails ValueError {
       :value(name) => {
         start = message.size
         message.add(value_named(name, values))
-        insertions.push((start, message.size))
+        insertions.push(Insertion { start, end: message.size })
       }
       :particle(particle) => message.add(particle.after_sound(ending_with(message, insertions)))
     }
