@@ -10,7 +10,7 @@ part src/templates, src/insertions
 part src/keyboard, src/emoji, src/matching, src/ranking, src/searching
 part proofs/text, proofs/kinds, proofs/typing
 part proofs/sounds, proofs/brackets, proofs/numbers, proofs/particles
-part proofs/messages, proofs/filling, proofs/parentheses, proofs/values
+part proofs/messages, proofs/filling, proofs/values, proofs/inert
 part proofs/cuts, proofs/finding, proofs/retrying
 
 must not panic

@@ -27,8 +27,7 @@ pub proof fn value_appears_as_given(
 }
 
 // A particle in a template, with its forms in either order, is the one that `attach` would add.
-// Only a value that has a stray parenthesis or isn't plain can change that, and then only to both
-// forms.
+// Only a value that isn't inert can change that, and then only to both forms.
 pub proof fn particle_is_as_attached(
   longer: Str,
   template: Str,
@@ -42,8 +41,7 @@ pub proof fn particle_is_as_attached(
 
   claim if fill(template, values) returns message {
     fill(longer, values) == attach(message, particle)
-      or (fill(longer, values) == message + particle.both
-        and not (have_no_strays(values) and are_plain(values)))
+      or (fill(longer, values) == message + particle.both and not are_inert(values))
   }
 
   spec field = first.bytes + "/" + second
@@ -55,16 +53,15 @@ pub proof fn particle_is_as_attached(
     text_encodes(message)
     spec insertions = insertions_in(parts, values)
     values_only_hide_a_sound(chars_of(message), false, false, insertions)
-    if have_no_strays(values) and are_plain(values) {
-      insertions_are_values(parts, values)
-      insertions_are_plain(parts, values)
+    if are_inert(values) {
+      insertions_are_inert(parts, values)
       prove every at in 0..chars_of(message).size {
-        is_plain_at(chars_of(message), at, insertions)
+        is_inert_at(chars_of(message), at, insertions)
       } by {
-        message_is_plain_at(message, insertions, at)
+        message_is_inert_at(message, insertions, at)
       }
 
-      plain_values_hide_no_sound(chars_of(message), false, insertions, message)
+      inert_values_hide_no_sound(chars_of(message), false, insertions)
     }
   }
 }

@@ -59,3 +59,35 @@ proof fn texts_are_joined(first: Str, second: Str) {
   text_decodes(first)
   text_encodes(first)
 }
+
+proof fn encoding_is_cut(chars: [Char], at: Int) {
+  require 0 <= at < chars.size
+  claim encoded(chars) == encoded(chars[..at]) + utf8_of(Int(chars[at])) + encoded(chars[at + 1..])
+}
+
+proof fn encoding_grows(text: [Char], a: Int, b: Int) {
+  require 0 <= a <= text.size and 0 <= b <= text.size
+  claim (a < b) == (encoded(text[..a]).size < encoded(text[..b]).size)
+}
+
+// A part of a text's bytes that's a text itself is a run of its characters.
+proof fn part_decodes(text: Str, start: Int, end: Int) {
+  require 0 <= start < end <= text.size and is_utf8(text.bytes[start..end])
+
+  spec first = decoded(text.bytes[..start]).size
+  spec last = decoded(text.bytes[..end]).size
+
+  claim first <= last <= chars_of(text).size
+    and chars_of(text)[first..last] == decoded(text.bytes[start..end])
+    and encoded(chars_of(text)[..first]).size == start
+    and encoded(chars_of(text)[..last]).size == end
+
+  prove is_utf8(text.bytes[..end])
+  chars_of_joined(text[..start], text[start..end], text[..end])
+  chars_of_prefix(text[..end], text)
+  text_decodes(text[start..end])
+  text_decodes(text[..start])
+  text_decodes(text[..end])
+  text_encodes(text[..start])
+  text_encodes(text[..end])
+}
