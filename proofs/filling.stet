@@ -82,8 +82,8 @@ pub proof fn stray_closing_parenthesis_gets_both_forms(
   }
 
   if fill(template, values) returns message and parts_of(template) is some(parts) {
-    spec insertions = insertions_in(parts + [Part.value("a".bytes)], values)
-    particle_follows_value(longer, template, values, value)
+    spec insertions = insertions_with_a(parts, values)
+    particle_follows_value(longer, template, values, value, "")
     texts_are_joined(message, value)
     stray_closing_is_split(chars_of(message), chars_of(value), insertions)
   }
@@ -104,30 +104,11 @@ pub proof fn stray_opening_parenthesis_gets_both_forms(
     fill(longer, values) == message + value + ")이(가)"
   }
 
-  parts_are_joined(template, `{a}){이/가}`)
-  prove parts_of(`{a}){이/가}`)
-      == [Part.value("a".bytes), Part.byte(')'), Part.particle(:i_ga)] by {
-    field_is_read("a")
-    field_is_read("이/가")
-    forms_are_read(:i_ga, "이", "가")
-    parts_are_joined(`{a}`, `){이/가}`)
-  }
-
   if fill(template, values) returns message and parts_of(template) is some(parts) {
-    spec with_value = parts + [Part.value("a".bytes)]
-    spec closed = with_value + [Part.byte(')')]
-    prove message_of(with_value, values) == message.bytes + value
-    prove message_of(closed, values) == message.bytes + value + ")"
-    prove insertions_in(with_value, values)
-      .has(Insertion { start: message.size, end: message.size + value.size })
-    prove insertions_in(closed, values) == insertions_in(with_value, values)
+    particle_follows_value(longer, template, values, value, ")")
     texts_are_joined(message, value)
-    utf8_join(message, value)
-    decodings_are_joined(message.bytes + value, ")")
-    stray_opening_is_split(chars_of(message), chars_of(value), insertions_in(closed, values))
-    prove decoded(")") == [')']
-    prove decoded(message_of(closed, values)) == chars_of(message) + chars_of(value) + [')']
-    prove message_of(closed + [Part.particle(:i_ga)], values) == message.bytes + value + ")이(가)"
+    prove chars_of(")") == [')']
+    stray_opening_is_split(chars_of(message), chars_of(value), insertions_with_a(parts, values))
   }
 }
 
@@ -150,8 +131,8 @@ pub proof fn value_gets_its_own_particle_or_both(
   }
 
   if fill(template, values) returns message and parts_of(template) is some(parts) {
-    spec insertions = insertions_in(parts + [Part.value("a".bytes)], values)
-    particle_follows_value(longer, template, values, value)
+    spec insertions = insertions_with_a(parts, values)
+    particle_follows_value(longer, template, values, value, "")
     texts_are_joined(message, value)
     sound_is_the_values(
       chars_of(message),
@@ -185,42 +166,62 @@ pub proof fn measure_gets_both_forms(
   }
 
   if fill(template, values) returns message and parts_of(template) is some(parts) {
-    spec insertions = insertions_in(parts + [Part.value("a".bytes)], values)
-    particle_follows_value(longer, template, values, value)
+    spec insertions = insertions_with_a(parts, values)
+    particle_follows_value(longer, template, values, value, "")
     texts_are_joined(message, value)
     unit_mark_is_stray(chars_of(message), before + [digit], mark, insertions)
     prove sound_with(chars_of(message) + chars_of(value), insertions) is none
   }
 }
 
-proof fn particle_follows_value(longer: Str, template: Str, values: [(Str, Str)], value: Str) {
-  require longer == template + `{a}{이/가}`
+spec fn insertions_with_a(parts: [Part], values: [(Str, Str)]) -> [Insertion] {
+  insertions_in(parts + [Part.value("a".bytes)], values)
+}
+
+// What `fill` adds for a value, some of the template's own text, and then a particle.
+proof fn particle_follows_value(
+  longer: Str,
+  template: Str,
+  values: [(Str, Str)],
+  value: Str,
+  between: Str,
+) {
+  require longer == template + `{a}` + between + `{이/가}`
   require values.has(("a", value)) and times_given("a", values) == 1
+  require every byte in between.bytes { not is_brace(byte) }
 
   claim if fill(template, values) returns message and parts_of(template) is some(parts) {
-    insertions = insertions_in(parts + [Part.value("a".bytes)], values)
-    sound = sound_with(chars_of(message) + chars_of(value), insertions)
+    insertions = insertions_with_a(parts, values)
+    sound = sound_with(chars_of(message) + chars_of(value) + chars_of(between), insertions)
     insertions.has(Insertion { start: message.size, end: message.size + value.size })
-      and fill(longer, values) == message + value + Particle.i_ga.after_sound(sound)
+      and fill(longer, values) == message + value + between + Particle.i_ga.after_sound(sound)
   }
 
-  parts_are_joined(template, `{a}{이/가}`)
-  prove parts_of(`{a}{이/가}`) == [Part.value("a".bytes), Part.particle(:i_ga)] by {
+  spec literal = between.bytes.map(byte => Part.byte(byte))
+  spec added = `{a}`.bytes + between + `{이/가}`
+  parts_are_joined(template, added)
+  prove parts_of(added) == [Part.value("a".bytes)] + literal + [Part.particle(:i_ga)] by {
     field_is_read("a")
     field_is_read("이/가")
     forms_are_read(:i_ga, "이", "가")
-    parts_are_joined(`{a}`, `{이/가}`)
+    literal_is_read(between, between.size)
+    parts_are_joined(between, `{이/가}`)
+    parts_are_joined(`{a}`, between.bytes + `{이/가}`)
   }
 
   if fill(template, values) returns message and parts_of(template) is some(parts) {
     spec with_value = parts + [Part.value("a".bytes)]
-    spec sound = sound_with(chars_of(message) + chars_of(value), insertions_in(with_value, values))
+    spec insertions = insertions_with_a(parts, values)
+    spec sound = sound_with(chars_of(message) + chars_of(value) + chars_of(between), insertions)
     prove message_of(with_value, values) == message.bytes + value
-    prove insertions_in(with_value, values)
-      .has(Insertion { start: message.size, end: message.size + value.size })
+    prove insertions.has(Insertion { start: message.size, end: message.size + value.size })
+    literal_is_copied(with_value, between, values)
     texts_are_joined(message, value)
-    prove message_of(with_value + [Part.particle(:i_ga)], values)
-      == message.bytes + value + Particle.i_ga.after_sound(sound)
+    utf8_join(message, value)
+    decodings_are_joined(message.bytes + value, between)
+    text_decodes(between)
+    prove message_of(with_value + literal + [Part.particle(:i_ga)], values)
+      == message.bytes + value + between + Particle.i_ga.after_sound(sound)
   }
 }
 
