@@ -97,7 +97,7 @@ proof fn second_try_is_the_korean_match(query: Str, korean: Str, name: Str) {
   claim match Query.of(korean).match_in(chars_of(name)) {
     none => Query.of(query).match_in(chars_of(name)) is none
     some(found) => not found.is_second_try
-      and Query.of(query).match_in(chars_of(name)) == Match { ..found, is_second_try: true }
+      and Query.of(query).match_in(chars_of(name)) == Finding { ..found, is_second_try: true }
   }
 
   korean_has_one_reading(query, korean)
@@ -147,21 +147,13 @@ proof fn second_try_keeps_order(query: Str, korean: Str, names: [Text], earlier:
 
   claim is_listed_before(query, names, earlier, later)
 
-  // Both ranks go up by the same amount.
+  // Both names go from the first try to the second.
   second_try_is_the_korean_match(query, korean, names[earlier])
   second_try_is_the_korean_match(query, korean, names[later])
 }
 
-spec fn is_in_order(query: Str, names: [Text], hits: [Hit]) -> Bool {
-  every later in 0..hits.size {
-    every earlier in 0..later {
-      is_listed_before(query, names, hits[earlier].position, hits[later].position)
-    }
-  }
-}
-
 proof fn same_order_gives_same_hits(query: Str, names: [Text], a: [Hit], b: [Hit]) {
-  require is_in_order(query, names, a) and is_in_order(query, names, b)
+  require are_best_first(query, names, a) and are_best_first(query, names, b)
   require every hit in a { b.has(hit) }
   require every hit in b { a.has(hit) }
 

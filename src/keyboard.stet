@@ -1,25 +1,6 @@
-// Reads a query as if the keyboard had been in Korean.
+// Which Korean letter shares a key with each letter from A to Z.
 
 part of hangul
-
-// The keys of a query, read both ways. `in_korean` is none if it has no letter from A to Z, since a
-// second try would then only repeat the first.
-type Query { as_typed: List<Keystroke>, in_korean: List<Keystroke>? }
-  claim if @in_korean is some(keys) { not keys.is_empty() }
-
-fn Query.of(text: Str) -> Query {
-  claim result.as_typed == first_try(text)
-  claim result.retried() == second_try(text)
-
-  chars = text.char_list()
-  korean = chars.map(on_korean_keyboard)
-  proof keys_are_switched(chars)
-  proof changed_query_has_keys(chars)
-  Query {
-    as_typed: search_keys(chars),
-    in_korean: if korean == chars { none } else { search_keys(korean) },
-  }
-}
 
 // Returns the letter on the same key of the standard two-set keyboard. Shift only changes seven
 // keys, and anything but A to Z stays as it is.

@@ -8,43 +8,17 @@ import unicode
 type Place = whole_name | start_of_name | start_of_word | elsewhere
 
 // The matched part is `start..end` of the name's Chars.
-type Match { start: Size, end: Size, is_full: Bool, place: Place, is_second_try: Bool = false }
+type Match { start: Size, end: Size, is_full: Bool, place: Place }
 
-// A better match has a lower rank. Matches of the query as it was typed come before those of the
-// second try, and within each try, every full match comes before every other.
-fn Match.rank(self) -> Int {
-  within_try = Int(@place) + if @is_full { 0 } else { Place.all.size }
-  within_try + if @is_second_try { 2 * Place.all.size } else { 0 }
-}
-
-// Returns the best match of the query as it was typed, or failing that, as it reads in Korean.
-//
-// Each name gets its own second try. If that depended on the rest of a list, the list could miss a
-// name that's found alone, and one more key could bring that name in.
-fn Query.match_in(self, name: [Char]) -> Match? {
-  spec all = characters_of(name)
-
-  claim (result is not none) == (is_found(all, @as_typed) or is_found(all, @retried()))
-  claim if @as_typed.is_prefix_of(searched(keys_for(name))) { result is not none }
-  claim if result is some(found) { found.is_second_try == not is_found(all, @as_typed) }
-  claim if result is some(found) { may_cut_around(name, found.start, found.end) }
-
-  // All names tie for a query with no keys.
-  if @as_typed.is_empty() {
-    return Match { start: 0, end: 0, is_full: true, place: :start_of_name }
-  }
-
-  characters = characters_of(name)
-  if best_match(@as_typed, name, characters) is some(found) { return found }
-  Match { ..try best_match(try @in_korean, name, characters), is_second_try: true }
-}
+// A better match has a lower rank. Every full match comes before every other, and then the place
+// decides.
+fn Match.rank(self) -> (Bool, Int) { (not @is_full, Int(@place)) }
 
 // Returns the match with the lowest rank, and of equals the earliest.
 fn best_match(query: [Keystroke], name: [Char], characters: [Character]) -> Match? {
   proved require not query.is_empty() and lie_in(characters, name)
   claim (result is not none) == is_found(characters, query)
   claim if query.is_prefix_of(all_keys(characters)) { result is not none }
-  claim if result is some(found) { not found.is_second_try }
   claim if result is some(found) { may_cut_around(name, found.start, found.end) }
 
   // No match beats the result, and none that ties with it starts earlier.
@@ -80,7 +54,6 @@ spec fn is_no_worse(best: Match?, other: Match?) -> Bool {
 fn match_at(first: Size, query: [Keystroke], name: [Char], characters: [Character]) -> Match? {
   proved require first < characters.size and lie_in(characters, name)
   claim (result is not none) == uses_up(characters[first..], query)
-  claim if result is some(found) { not found.is_second_try }
   claim if result is some(found) { may_cut_around(name, found.start, found.end) }
 
   run = try run_from(characters[first..], query)

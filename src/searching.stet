@@ -26,15 +26,10 @@ pub fn search(query: Str, names: [Text]) -> List<Hit> {
 
   claim result.all_distinct(hit => hit.position)
 
-  // They're in order of rank, and then of position.
-  claim every later in 0..result.size {
-    every earlier in 0..later {
-      is_listed_before(query, names, result[earlier].position, result[later].position)
-    }
-  }
+  claim are_best_first(query, names, result)
 
   keys = Query.of(query)
-  var matches = List<(Size, Match)>()
+  var matches = List<(Size, Finding)>()
   for position, name in names {
     invariant every (at, found) in matches {
       at < position and keys.match_in(chars_of(names[at])) == found
@@ -51,10 +46,19 @@ pub fn search(query: Str, names: [Text]) -> List<Hit> {
     if keys.match_in(name.char_list()) is some(found) { matches.push((position, found)) }
   }
 
-  matches.sort_by_int(((_, found)) => found.rank())
+  matches.sort_by(((_, found)) => found.rank())
   matches.map(((position, found)) => {
-    Hit { position, highlight: cut_around(names[position].char_list(), found) }
+    Hit { position, highlight: cut_around(names[position].char_list(), found.best) }
   })
+}
+
+// The hits are in order of rank, and then of position.
+spec fn are_best_first(query: Str, names: [Text], hits: [Hit]) -> Bool {
+  every later in 0..hits.size {
+    every earlier in 0..later {
+      is_listed_before(query, names, hits[earlier].position, hits[later].position)
+    }
+  }
 }
 
 spec fn is_listed_before(query: Str, names: [Text], earlier: Int, later: Int) -> Bool {
@@ -81,7 +85,8 @@ pub fn highlight(query: Str, name: Str) -> Highlight? {
   claim if result is some(pieces) { is_cleanly_cut(pieces, chars_of(name)) }
 
   chars = name.char_list()
-  cut_around(chars, try Query.of(query).match_in(chars))
+  found = try Query.of(query).match_in(chars)
+  cut_around(chars, found.best)
 }
 
 fn cut_around(name: [Char], found: Match) -> Highlight {
