@@ -33,7 +33,7 @@ spec fn is_found(characters: [Character], query: [Keystroke]) -> Bool {
 }
 
 spec fn finds(query: [Keystroke], name: Str) -> Bool {
-  is_found(characters_of(chars_of(name)), query)
+  is_found(characters_of(name, chars_of(name)), query)
 }
 
 proof fn char_is_searched(char: Char) {
@@ -102,6 +102,6 @@ pub proof fn more_keys_find_no_more(name: Str, query: Str, more: Str, longer: St
 
   composing_keeps_keys(longer)
   tries_are_joined(query, more, longer)
-  fewer_keys_are_found(characters_of(chars_of(name)), first_try(query), first_try(more))
-  fewer_keys_are_found(characters_of(chars_of(name)), second_try(query), second_try(more))
+  fewer_keys_are_found(characters_of(name, chars_of(name)), first_try(query), first_try(more))
+  fewer_keys_are_found(characters_of(name, chars_of(name)), second_try(query), second_try(more))
 }

@@ -59,8 +59,8 @@ pub proof fn second_try_changes_no_match(query: Str, name: Str) {
   claim if keys.is_empty() {
     highlight(query, name) is some(pieces) and pieces.before == "" and pieces.matched == ""
   } else {
-    best_match(keys, chars, characters_of(chars)) is some(found)
-      and highlight(query, name) == cut_around(chars, found)
+    best_match(keys, chars, characters_of(name, chars)) is some(found)
+      and highlight(query, name) == cut_around(name, found)
   }
 }
 
@@ -94,10 +94,10 @@ proof fn second_try_is_the_korean_match(query: Str, korean: Str, name: Str) {
   require is_in_korean(query, korean)
   require not finds(first_try(query), name)
 
-  claim match Query.of(korean).match_in(chars_of(name)) {
-    none => Query.of(query).match_in(chars_of(name)) is none
+  claim match Query.of(korean).match_in(name) {
+    none => Query.of(query).match_in(name) is none
     some(found) => not found.is_second_try
-      and Query.of(query).match_in(chars_of(name)) == Finding { ..found, is_second_try: true }
+      and Query.of(query).match_in(name) == Finding { ..found, is_second_try: true }
   }
 
   korean_has_one_reading(query, korean)

@@ -4,32 +4,49 @@ part of hangul
 
 import unicode
 
-// Returns a Bool for each of a name's Chars, which is true if it's part of an emoji that started
-// earlier. The list is empty if the name has no emoji, as most don't.
-fn emoji_tails(name: [Char]) -> List<Bool> {
-  claim terminates
-
-  var tails = List<Bool>()
-  if not name.any(char => is_picture(char) or char is '\u{fe0f}' | '\u{20e3}') { return tails }
-
-  tails.reserve(name.size)
-  text = text_of(name)
-  for grapheme in unicode.graphemes(text) {
-    // A grapheme may start with something else, such as a letter, which is a character of its own.
-    var rest = grapheme, is_in_emoji = false
-    while rest.next_char() is some(char) {
-      tails.push(is_in_emoji)
-      is_in_emoji = is_in_emoji or (not rest.is_empty() and starts_emoji(char, rest))
-    }
+// A digit, a # or a * needs a keycap or an emoji's variation selector after it.
+fn starts_emoji(chars: [Char]) -> Bool {
+  match chars {
+    ['0'..='9' | '#' | '*', '\u{fe0f}' | '\u{20e3}', ..] => true
+    ['0'..='9' | '#' | '*', '\u{fe0e}', '\u{20e3}', ..] => true
+    [first, ..] => is_picture(first)
+    [] => false
   }
-
-  tails
 }
 
-// A digit, a # or a * needs a keycap or an emoji's variation selector after it.
-fn starts_emoji(char: Char, after: Str) -> Bool {
-  if char is not '0'..='9' | '#' | '*' { return is_picture(char) }
-  after.starts_with("\u{fe0f}") or after.trim_prefix("\u{fe0e}").starts_with("\u{20e3}")
+// Returns where the emoji that begins at `start` ends, which is where its grapheme does.
+fn emoji_end(name: [Char], start: Size, edit graphemes: GraphemeReader) -> Size {
+  proved require start < name.size and not is_hangul(name[start])
+  claim start < result <= name.size and not is_hangul(name[result - 1])
+
+  grapheme_end = graphemes.end_after(start)
+
+  // No grapheme has Hangul after an emoji, but the proof that blocks stay whole can't see that.
+  var end = start + 1
+  while end < min(grapheme_end, name.size) and not is_hangul(name[end]) { end += 1 }
+  end
+}
+
+// Reads a name's graphemes from its start, but only as far as it's asked to, so a name without
+// emoji needs none. Starting at an emoji wouldn't do, since what's before a skin tone can change
+// where its grapheme ends.
+type GraphemeReader { unread: unicode.Graphemes, chars_read: Size }
+  claim @chars_read + @unread.rest.size <= Size.largest()
+
+fn GraphemeReader.of(name: Str) -> GraphemeReader {
+  GraphemeReader { unread: unicode.graphemes(name), chars_read: 0 }
+}
+
+// Returns the end of the grapheme that holds a Char, counted in Chars. It never goes back.
+fn GraphemeReader.end_after(edit self, at: Size) -> Size {
+  while @chars_read <= at {
+    decreases @unread.rest.size
+
+    grapheme = @unread.next() else break
+    @chars_read += grapheme.char_count()
+  }
+
+  @chars_read
 }
 
 // The first and the last code of each range, in order.
@@ -41,6 +58,8 @@ fn is_picture(char: Char) -> Bool {
   if Int(char) < 128 or is_hangul(char) { return false }  // This saves most names the lookup.
   if char is '\u{1f1e6}'..='\u{1f1ff}' | '\u{1f3fb}'..='\u{1f3ff}' { return true }
 
+  // This counts the bounds below the character. An odd count means that it's past a range's first
+  // code but not its last. After an even count, it's only in a range if it's the next one's first.
   at = pictographs.partition_point(code => code < Int(char))
   at % 2 == 1 or pictographs.get(at) == Int(char)
 }

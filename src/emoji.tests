@@ -40,6 +40,12 @@ test "an emoji takes the marks after it, but a letter or a plain digit doesn't" 
   expect shown("💻", "가\u{200d}💻") == "가\u{200d}|💻|"
 }
 
+// In Devanagari, U+094D joins two consonants into one grapheme, even across a skin tone.
+test "an emoji runs to the end of a grapheme that started before it" {
+  expect shown("🏽", "क\u{94d}🏽क") == "क\u{94d}|🏽क|"
+  expect shown("🏽", "🏽क") == "|🏽|क"
+}
+
 const whole_emoji: List<Text> = [
   "🙂",
   "❤\u{fe0f}",

@@ -31,13 +31,15 @@ fn Finding.rank(self) -> (Bool, (Bool, Int)) { (@is_second_try, @best.rank()) }
 //
 // Each name gets its own second try. If that depended on the rest of a list, the list could miss a
 // name that's found alone, and one more key could bring that name in.
-fn Query.match_in(self, name: [Char]) -> Finding? {
-  spec all = characters_of(name)
+fn Query.match_in(self, name: Str) -> Finding? {
+  spec all = characters_of(name, chars_of(name))
 
   claim (result is not none) == (is_found(all, @as_typed) or is_found(all, @retried()))
-  claim if @as_typed.is_prefix_of(searched(keys_for(name))) { result is not none }
+  claim if @as_typed.is_prefix_of(searched(keys_for(chars_of(name)))) { result is not none }
   claim if result is some(found) { found.is_second_try == not is_found(all, @as_typed) }
-  claim if result is some(found) { may_cut_around(name, found.best.start, found.best.end) }
+  claim if result is some(found) {
+    may_cut_around(chars_of(name), found.best.start, found.best.end)
+  }
 
   // All names tie for a query with no keys.
   if @as_typed.is_empty() {
@@ -45,10 +47,11 @@ fn Query.match_in(self, name: [Char]) -> Finding? {
     return Finding { is_second_try: false, best }
   }
 
-  characters = characters_of(name)
-  if best_match(@as_typed, name, characters) is some(best) {
+  chars = name.char_list()
+  characters = characters_of(name, chars)
+  if best_match(@as_typed, chars, characters) is some(best) {
     return Finding { is_second_try: false, best }
   }
 
-  Finding { is_second_try: true, best: try best_match(try @in_korean, name, characters) }
+  Finding { is_second_try: true, best: try best_match(try @in_korean, chars, characters) }
 }

@@ -31,24 +31,22 @@ pub fn search(query: Str, names: [Text]) -> List<Hit> {
   keys = Query.of(query)
   var matches = List<(Size, Finding)>()
   for position, name in names {
-    invariant every (at, found) in matches {
-      at < position and keys.match_in(chars_of(names[at])) == found
-    }
+    invariant every (at, found) in matches { at < position and keys.match_in(names[at]) == found }
 
     invariant every at in 0..position {
-      keys.match_in(chars_of(names[at])) is none or any entry in matches { entry.0 == at }
+      keys.match_in(names[at]) is none or any entry in matches { entry.0 == at }
     }
 
     invariant every later in 0..matches.size {
       every earlier in 0..later { matches[earlier].0 < matches[later].0 }
     }
 
-    if keys.match_in(name.char_list()) is some(found) { matches.push((position, found)) }
+    if keys.match_in(name) is some(found) { matches.push((position, found)) }
   }
 
   matches.sort_by(((_, found)) => found.rank())
   matches.map(((position, found)) => {
-    Hit { position, highlight: cut_around(names[position].char_list(), found.best) }
+    Hit { position, highlight: cut_around(names[position], found.best) }
   })
 }
 
@@ -64,8 +62,8 @@ spec fn are_best_first(query: Str, names: [Text], hits: [Hit]) -> Bool {
 spec fn is_listed_before(query: Str, names: [Text], earlier: Int, later: Int) -> Bool {
   if not (0 <= earlier < names.size and 0 <= later < names.size) { return false }
   keys = Query.of(query)
-  first = keys.match_in(chars_of(names[earlier])) else return false
-  second = keys.match_in(chars_of(names[later])) else return false
+  first = keys.match_in(names[earlier]) else return false
+  second = keys.match_in(names[later]) else return false
   first.rank() < second.rank() or (first.rank() == second.rank() and earlier < later)
 }
 
@@ -84,18 +82,15 @@ pub fn highlight(query: Str, name: Str) -> Highlight? {
 
   claim if result is some(pieces) { is_cleanly_cut(pieces, chars_of(name)) }
 
-  chars = name.char_list()
-  found = try Query.of(query).match_in(chars)
-  cut_around(chars, found.best)
+  found = try Query.of(query).match_in(name)
+  cut_around(name, found.best)
 }
 
-fn cut_around(name: [Char], found: Match) -> Highlight {
-  proved require may_cut_around(name, found.start, found.end)
-  claim is_cleanly_cut(result, name)
+fn cut_around(name: Str, found: Match) -> Highlight {
+  proved require may_cut_around(chars_of(name), found.start, found.end)
+  claim is_cleanly_cut(result, chars_of(name))
 
-  Highlight {
-    before: text_of(name[..found.start]),
-    matched: text_of(name[found.start..found.end]),
-    after: text_of(name[found.end..]),
-  }
+  (before, rest) = split_after_chars(name, found.start)
+  (matched, after) = split_after_chars(rest, found.end - found.start)
+  Highlight { before, matched, after }
 }

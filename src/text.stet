@@ -1,5 +1,5 @@
-// Builds text and reads it from its end, with each result stated in the characters that this
-// package's claims use.
+// Builds text, splits it and reads it from its end, with each result stated in the characters that
+// this package's claims use.
 
 part of hangul
 
@@ -7,6 +7,17 @@ fn text_of(chars: [Char]) -> Text {
   claim chars_of(result) == chars
 
   Text.from_chars(chars)
+}
+
+// Splits text after its first `count` characters.
+fn split_after_chars(text: Str, count: Size) -> (Str, Str) {
+  proved require count <= chars_of(text).size
+  claim chars_of(text) == chars_of(result.0) + chars_of(result.1)
+  claim chars_of(result.0).size == count
+
+  start = text.first_chars(count)
+  proof chars_of_joined(start, text[start.size..], text)
+  (start, text[start.size..])
 }
 
 fn last_char(text: Str) -> Char? {
