@@ -17,9 +17,10 @@ fn search_keys(chars: [Char]) -> List<Keystroke> {
     invariant keys == searched(keys_for(chars[..at]))
 
     proof char_is_searched(char)
-    if not char.is_space() and not is_invisible_to_search(char) {
-      push_keys(edit keys, char.lower_ascii())
-    }
+    if char.is_space() or is_invisible_to_search(char) { continue }
+
+    // Other characters are their own keys, so they skip the tables of letters.
+    if is_hangul(char) { push_keys(edit keys, char) } else { keys.push(:other(char.lower_ascii())) }
   }
 
   keys

@@ -2,6 +2,7 @@
 
 part of hangul
 
+import bitset { BitSet }
 import unicode
 
 // A digit, a # or a * needs a keycap or an emoji's variation selector after it.
@@ -49,17 +50,24 @@ fn GraphemeReader.end_after(edit self, at: Size) -> Size {
   @chars_read
 }
 
-// The first and the last code of each range, in order.
-const pictographs =
-  unicode.property_ranges("Extended_Pictographic") else panic("this is one of Unicode's properties")
-
 // A pictograph, half of a flag or a skin tone.
 fn is_picture(char: Char) -> Bool {
-  if Int(char) < 128 or is_hangul(char) { return false }  // This saves most names the lookup.
-  if char is '\u{1f1e6}'..='\u{1f1ff}' | '\u{1f3fb}'..='\u{1f3ff}' { return true }
+  not is_hangul(char)
+    and (pictographs.has(Int(char))
+      or char is '\u{1f1e6}'..='\u{1f1ff}' | '\u{1f3fb}'..='\u{1f3ff}')
+}
 
-  // This counts the bounds below the character. An odd count means that it's past a range's first
-  // code but not its last. After an even count, it's only in a range if it's the next one's first.
-  at = pictographs.partition_point(code => code < Int(char))
-  at % 2 == 1 or pictographs.get(at) == Int(char)
+const pictographs =
+  codes_with("Extended_Pictographic") else panic("this is one of Unicode's properties")
+
+// Returns the codes of the characters that have a property, or none if it's unknown.
+fn codes_with(property: Str) -> BitSet? {
+  bounds = try unicode.property_ranges(property)
+  var codes = BitSet.new()
+  for range in bounds.chunks(2) {
+    [first, last] = range else return none
+    for code in first..=last { codes.add(try Size.of(code)) }
+  }
+
+  codes
 }

@@ -14,6 +14,9 @@ type Match { start: Size, end: Size, is_full: Bool, place: Place }
 // decides.
 fn Match.rank(self) -> (Bool, Int) { (not @is_full, Int(@place)) }
 
+// Returns true if no later match can rank better. At best, one would be full and start a word.
+fn Match.is_unbeatable_later(self) -> Bool { @is_full and @place != :elsewhere }
+
 // Returns the match with the lowest rank, and of equals the earliest.
 fn best_match(query: [Keystroke], name: [Char], characters: [Character]) -> Match? {
   proved require not query.is_empty() and lie_in(characters, name)
@@ -36,6 +39,7 @@ fn best_match(query: [Keystroke], name: [Char], characters: [Character]) -> Matc
     invariant best is none
       or any done in 0..first { best == match_at(done, query, name, characters) }
 
+    if best is some(earlier) and earlier.is_unbeatable_later() { break }
     found = match_at(first, query, name, characters) else continue
     if best is some(earlier) and earlier.rank() <= found.rank() { continue }
     best = found

@@ -33,6 +33,13 @@ fn shapes() -> List<Shape> {
     Shape { query: coder.repeat(6), part: coder, end: coder, is_found: true },
     Shape { query: almost, part: "괇", end: "❤\u{fe0f}", is_found: false },
 
+    // A full match that starts a word ends the search of a name, so these go far and then miss.
+    Shape { query: "{"ㅄ".repeat(9)}ㅎ", part: "ㅄ", end: "ㅄ", is_found: false },
+    Shape { query: "{"🙂".repeat(19)}👩", part: "🙂", end: "🙂", is_found: false },
+    Shape { query: "{"🇰🇷".repeat(9)}🇺🇸", part: "🇰🇷", end: "🇰🇷", is_found: false },
+    Shape { query: "{"1\u{20e3}".repeat(9)}2", part: keycap, end: keycap, is_found: false },
+    Shape { query: "{coder.repeat(6)}🙂", part: coder, end: coder, is_found: false },
+
     // These names are each one emoji.
     Shape { query: "👩".repeat(20), part: "👩\u{200d}", end: "👩", is_found: true },
     Shape { query: "🏽", part: "🏽", end: "🏽", is_found: true },
