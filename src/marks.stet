@@ -93,10 +93,10 @@ table opening_quote(closing: Char) -> Char? {
 // Takes the text before an opening mark. Returns true if only invisible characters and more opening
 // marks part it from white space or the start of the text.
 fn starts_a_word(before: Str, mark: Char) -> Bool {
-  // A straight quote that follows one of its own kind closes it, as in "".
   is_straight = mark is '"' | '\''
   (outside, _) = split_suffix_where(before, char => {
-    (is_opening_mark(char) and (char != mark or not is_straight)) or is_invisible(char)
+    // A straight quote that follows one of its own kind closes it, as in "".
+    if is_straight and char == mark { false } else { is_opening_mark(char) or is_invisible(char) }
   })
 
   previous = last_char(outside) else return true
