@@ -1,5 +1,5 @@
-// A slow, plain model of searching, written from the rules in README.md. It tries every run of
-// characters, and every number of keys that each might take.
+// A slow, plain model of searching, written from the rules in README.md and NOTES.md. It tries
+// every run of characters, and every number of keys that each might take.
 
 import hangul { decompose }
 import unicode
