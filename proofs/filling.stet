@@ -107,7 +107,6 @@ pub proof fn stray_opening_parenthesis_gets_both_forms(
   if fill(template, values) returns message and parts_of(template) is some(parts) {
     particle_follows_value(longer, template, values, value, ")")
     texts_are_joined(message, value)
-    prove chars_of(")") == [')']
     stray_opening_is_split(chars_of(message), chars_of(value), insertions_with_a(parts, values))
   }
 }

@@ -82,12 +82,8 @@ proof fn part_decodes(text: Str, start: Int, end: Int) {
     and encoded(chars_of(text)[..first]).size == start
     and encoded(chars_of(text)[..last]).size == end
 
-  prove is_utf8(text.bytes[..end])
   chars_of_joined(text[..start], text[start..end], text[..end])
   chars_of_prefix(text[..end], text)
   text_decodes(text[start..end])
-  text_decodes(text[..start])
-  text_decodes(text[..end])
   text_encodes(text[..start])
-  text_encodes(text[..end])
 }

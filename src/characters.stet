@@ -35,8 +35,11 @@ fn characters_of(name: Str, chars: [Char]) -> List<Character> {
   var characters = List<Character>(), graphemes = GraphemeReader.of(name), start = 0
   characters.reserve(chars.size)
   while start < chars.size {
+    // No character so far ends inside a block, so the next can't start inside one.
     invariant may_cut(chars, start) and lie_in(characters, chars)
     invariant every character in characters { character.end <= start }
+
+    // Those that were left out had no keys to lose.
     invariant all_keys(characters) == searched(keys_for(chars[..start]))
 
     end = character_end(chars, start, edit graphemes)

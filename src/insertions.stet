@@ -52,6 +52,5 @@ fn starts_a_value(before: Str, insertions: [Insertion]) -> Bool {
   proof text_encodes(before)
   index = insertion_at(insertions, before.size) else return false
   (visible, _) = split_suffix_where(before, is_invisible)
-  proof text_encodes(visible)
   visible.size <= insertions[index].start
 }
